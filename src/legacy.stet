@@ -1,0 +1,28 @@
+// Calls the old C module in legacy/, through the glue in legacy.c.
+import ./day
+import ./schedule { Passengers, Schedule, max_count }
+
+pub type MinuteOfDay = Int where 0 <= it < 1440
+pub data Departure { minute: MinuteOfDay, passengers: Passengers }
+
+pub port OldModule {
+  spread(departures: [Departure]) readonly -> List<Passengers>
+    require departures.sum(departure => departure.passengers) <= max_count
+}
+
+// Returns how many passengers reach the checkpoint in each period of the day.
+pub fn arrivals(schedule: Schedule) -> List<Passengers> {
+  claim result.size == day.period_count
+  claim result.sum() == schedule.flights.sum(flight => flight.passengers)
+
+  counts = OldModule.spread(schedule.flights.map(flight => Departure {
+    minute: flight.departure.hour * 60 + flight.departure.minute,
+    passengers: flight.passengers,
+  }))
+
+  if counts.size != day.period_count or counts.sum() != schedule.passengers {
+    panic("the old module's arrivals don't match the schedule")
+  }
+
+  counts
+}
