@@ -1,6 +1,6 @@
 // The C side of legacy.stet, whose ranges make each narrowing to int safe.
 // files: legacy
-// cc: -Ilegacy legacy/staffing.c
+// cc: -Ilegacy legacy/staffing.c -lm
 #include "staffing.h"
 #include "stet.h"
 
@@ -14,4 +14,22 @@ static IntList legacy_spread(DepartureList departures) {
   IntList counts = {0};
   for (int period = 0; period < STAFFING_PERIODS; period++) stet_push(&counts, arrivals[period]);
   return counts;
+}
+
+static Advice legacy_advise(Checkpoint checkpoint, int64_t arrivals) {
+  struct staffing_settings settings = {
+    .available_lanes = (int)checkpoint.lanes,
+    .lane_rate = (int)checkpoint.rate,
+    // The old module doesn't pair lanes, so each has its own copy of the staff that a pair shares.
+    .staff_per_lane = checkpoint.lane_staff + checkpoint.pair_staff,
+    .target_seconds = checkpoint.wait / 1e6,
+    .target_percent = checkpoint.target.units / 1e9,
+  };
+  struct staffing_advice advice = staffing_advise(&settings, (int)arrivals);
+  return (Advice){
+    .lanes = advice.lanes,
+    .staff = advice.staff,
+    .on_time_percent = advice.on_time_percent,
+    .is_over_capacity = advice.over_capacity,
+  };
 }

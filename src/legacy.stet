@@ -1,13 +1,19 @@
 // Calls the old C module in legacy/, through the glue in legacy.c.
+import ./checkpoint { Checkpoint, Lanes }
 import ./day
 import ./schedule { Passengers, Schedule, max_count }
 
 pub type MinuteOfDay = Int where 0 <= it < 1440
 pub data Departure { minute: MinuteOfDay, passengers: Passengers }
 
+// What the old module says of one period. After an overflow, the percentage may not be a number.
+pub data Advice { lanes: Lanes, staff: Size, on_time_percent: F64, is_over_capacity: Bool }
+
 pub port OldModule {
   spread(departures: [Departure]) readonly -> List<Passengers>
     require departures.sum(departure => departure.passengers) <= max_count
+
+  advise(checkpoint: Checkpoint, arrivals: Passengers) readonly -> Advice
 }
 
 // Returns how many passengers reach the checkpoint in each period of the day.

@@ -29,3 +29,34 @@ test "everyone arrives once" (rows: List<(time.TimeOfDay, u16)>) {
   flights = rows.map(((departure, passengers)) => Flight { departure, passengers })
   expect arrivals(Schedule(flights)).sum() == rows.sum(row => Int(row.1))
 }
+
+test "an empty period needs no lanes" {
+  expect OldModule.advise(Checkpoint {}, 0)
+    == Advice { lanes: 0, staff: 0, on_time_percent: 100.0, is_over_capacity: false }
+}
+
+test "a small checkpoint gets the textbook answer" {
+  // With a load of 2, the chance of waiting is 4/9 for three lanes and 4/23 for four.
+  advice = OldModule.advise(Checkpoint { wait: 0s, target: 80 }, 75)
+  expect advice.lanes == 4 and advice.staff == 24 and not advice.is_over_capacity
+  expect (advice.on_time_percent - 1900.0 / 23.0).abs() < 1e-9
+}
+
+test "too few lanes are over capacity" {
+  lanes = each(0..=3)
+  advice = OldModule.advise(Checkpoint { lanes, wait: 0s, target: 80 }, 75)
+  expect advice.lanes == lanes and advice.is_over_capacity
+}
+
+test "the factorial is right for 12 lanes, and silently wrong for 13" {
+  // With a load of 10, the true percentages are 55.06 and 71.47.
+  expect OldModule.advise(Checkpoint { lanes: 12, wait: 0s }, 375).on_time_percent.to_fixed(2)
+    == "55.06"
+  expect OldModule.advise(Checkpoint { lanes: 13, wait: 0s }, 375).on_time_percent.to_fixed(2)
+    == "43.74"
+}
+
+test "at 34 lanes the answer isn't a number, and passes for success" {
+  advice = OldModule.advise(Checkpoint {}, 1274)
+  expect advice.lanes == 34 and advice.on_time_percent.is_nan() and not advice.is_over_capacity
+}
