@@ -1,4 +1,5 @@
 // The checkpoint's size, speed, target and staff, which both formulas are given.
+import cli
 import ./day
 import ./schedule { max_count }
 
@@ -22,3 +23,5 @@ pub data Checkpoint {
   lane_staff: u16 = 4,     // staff that each open lane needs for itself
   pair_staff: u16 = 2,     // further staff, whom two paired lanes can share
 }
+
+pub Checkpoint is cli.Cli { target as "--target PERCENT" }

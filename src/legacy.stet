@@ -1,5 +1,5 @@
 // Calls the old C module in legacy/, through the glue in legacy.c.
-import ./checkpoint { Checkpoint, Lanes }
+import ./checkpoint { Checkpoint, Lanes, Percent }
 import ./day
 import ./schedule { Passengers, Schedule, max_count }
 
@@ -8,6 +8,9 @@ pub data Departure { minute: MinuteOfDay, passengers: Passengers }
 
 // What the old module says of one period. After an overflow, the percentage may not be a number.
 pub data Advice { lanes: Lanes, staff: Size, on_time_percent: F64, is_over_capacity: Bool }
+
+// Returns none if the formula didn't give a number.
+pub fn Advice.on_time(self) -> Percent? { Percent.from_float(@on_time_percent, :half_even) }
 
 pub port OldModule {
   spread(departures: [Departure]) readonly -> List<Passengers>
