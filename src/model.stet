@@ -1,0 +1,74 @@
+// The new model of one period, and the search for the fewest lanes that meet the target in it.
+import ./checkpoint { Checkpoint, Lanes, Percent }
+import ./day
+import ./erlang
+import ./schedule { Passengers }
+
+pub data Demand { carried_in: Passengers = 0, arrivals: Passengers }
+pub data Recommendation { lanes: Lanes, on_time: Percent, is_over_capacity: Bool }
+
+pub fn recommend(checkpoint: Checkpoint, demand: Demand) -> Recommendation {
+  claim is_right(result, checkpoint, demand)
+
+  // Unless a period is marked, its lanes can screen everyone who arrives in it.
+  claim result.is_over_capacity or capacity(checkpoint, result.lanes) >= demand.arrivals
+
+  var lanes: Lanes = 0, blocking = 1.0
+  loop {
+    invariant lanes <= checkpoint.lanes
+    invariant identical(blocking, erlang.blocking(lanes, load(checkpoint, demand)))
+    invariant every fewer in 0..lanes { not meets_target(checkpoint, demand, fewer) }
+
+    on_time = on_time_given(checkpoint, demand, lanes, blocking)
+    falls_short = on_time < checkpoint.target
+    if not falls_short or lanes == checkpoint.lanes {
+      return Recommendation { lanes, on_time, is_over_capacity: falls_short }
+    }
+
+    lanes += 1
+    blocking = erlang.next_blocking(blocking, lanes, load(checkpoint, demand))
+  }
+}
+
+// No smaller count meets the target. Either this one does, or it's every lane and is marked.
+pub spec fn is_right(choice: Recommendation, checkpoint: Checkpoint, demand: Demand) -> Bool {
+  choice.lanes <= checkpoint.lanes
+    and every fewer in 0..choice.lanes { not meets_target(checkpoint, demand, fewer) }
+    and choice.is_over_capacity == not meets_target(checkpoint, demand, choice.lanes)
+    and (not choice.is_over_capacity or choice.lanes == checkpoint.lanes)
+}
+
+pub spec fn meets_target(checkpoint: Checkpoint, demand: Demand, lanes: Lanes) -> Bool {
+  blocking = erlang.blocking(lanes, load(checkpoint, demand))
+  on_time_given(checkpoint, demand, lanes, blocking) >= checkpoint.target
+}
+
+// Returns how many whole passengers the lanes can screen in a period.
+pub fn capacity(checkpoint: Checkpoint, lanes: Lanes) -> Int {
+  lanes * checkpoint.rate / day.periods_per_hour
+}
+
+fn load(checkpoint: Checkpoint, demand: Demand) -> erlang.Load {
+  F64(demand.arrivals * day.periods_per_hour) / F64(checkpoint.rate)
+}
+
+// Returns the chance that a passenger who arrives as the period starts is on time. That passenger
+// waits for the carried queue to be screened, and Erlang's random wait has to fit in what's left.
+// `blocking` is Erlang B for these lanes, which the search keeps from one count to the next.
+fn on_time_given(checkpoint: Checkpoint, demand: Demand, lanes: Lanes, blocking: F64) -> Percent {
+  if demand.carried_in == 0 and demand.arrivals == 0 { return 100 }
+
+  screened_per_hour = lanes * checkpoint.rate
+  spare_per_hour = screened_per_hour - demand.arrivals * day.periods_per_hour
+  if spare_per_hour <= 0 { return 0 }
+
+  backlog_seconds = F64(demand.carried_in * 3600) / F64(screened_per_hour)
+  seconds_left = checkpoint.wait.float_seconds() - backlog_seconds
+  if seconds_left < 0.0 { return 0 }
+
+  waits = erlang.chance_of_waiting(blocking, lanes, load(checkpoint, demand))
+  late = waits * (-F64(spare_per_hour) * seconds_left / 3600.0).exp()
+
+  // Rounding away the float's last digits lets an exact tie with the target meet it.
+  Percent.from_float(100.0 * (1.0 - late), :half_even) else panic("a probability is finite")
+}

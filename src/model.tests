@@ -1,0 +1,87 @@
+test "an empty period needs no lanes" {
+  expect recommend(Checkpoint { lanes: each(0, 5) }, Demand { arrivals: 0 })
+    == Recommendation { lanes: 0, on_time: 100, is_over_capacity: false }
+}
+
+test "using every lane is over capacity only if that falls short" {
+  // With a load of 2, the chance of waiting is 4/9 for three lanes and 4/23 for four.
+  demand = Demand { arrivals: 75 }
+  expect recommend(Checkpoint { lanes: each(4, 9), wait: 0s, target: 80 }, demand)
+    == Recommendation { lanes: 4, on_time: 82.608695652, is_over_capacity: false }
+  expect recommend(Checkpoint { lanes: 3, wait: 0s, target: 80 }, demand)
+    == Recommendation { lanes: 3, on_time: 55.555555556, is_over_capacity: true }
+}
+
+test "lanes that only just match the arrivals don't meet any target" {
+  expect recommend(Checkpoint { wait: 24h, target: 0.000000001 }, Demand { arrivals: 75 }).lanes
+    == 3
+}
+
+test "an exact tie with the target meets it" {
+  // One lane that screens 100 in a period is busy for `arrivals` percent of the time.
+  arrivals = each(1..100)
+  checkpoint = Checkpoint {
+    rate: 400,
+    wait: 0s,
+    target: Percent.units((100 - arrivals) * 1_000_000_000),
+  }
+
+  expect recommend(checkpoint, Demand { arrivals }).lanes == 1
+}
+
+test "a carried queue has to be cleared within the target's wait" {
+  // Eight lanes screen exactly 100 passengers in five minutes.
+  expect recommend(Checkpoint {}, Demand { carried_in: 100, arrivals: 0 }).lanes == 8
+  expect recommend(Checkpoint {}, Demand { carried_in: 101, arrivals: 0 }).lanes == 9
+}
+
+type Few = Int where 0 <= it <= 50
+type Crowd = Int where 0 <= it <= 1500
+type Rate = Int where 4 <= it <= 400
+type WholeTarget = Int where 1 <= it <= 99
+
+// The README's formula, with the textbook's factorials. Doubles hold those for so few lanes.
+fn textbook_percent(lanes: Int, rate: Int, minutes: Int, carried_in: Int, arrivals: Int) -> F64 {
+  if carried_in + arrivals == 0 { return 100.0 }
+  if lanes * rate <= 4 * arrivals or carried_in * 60 > minutes * lanes * rate { return 0.0 }
+
+  a = F64(4 * arrivals) / F64(rate)
+  c = F64(lanes)
+  var some_free = 0.0, factorial = 1.0
+  for busy in 0..lanes {
+    some_free += a.pow(F64(busy)) / factorial
+    factorial *= F64(busy + 1)
+  }
+
+  all_busy = a.pow(c) / factorial * c / (c - a)
+  hours_left = F64(minutes) / 60.0 - F64(carried_in) / (c * F64(rate))
+  100.0 - 100.0 * all_busy / (all_busy + some_free) * ((a - c) * F64(rate) * hours_left).exp()
+}
+
+test "the search agrees with trying every count in the textbook formula" (
+  lanes: Few,
+  rate: Rate,
+  minutes: Few,
+  target: WholeTarget,
+  carried_in: Crowd,
+  arrivals: Crowd,
+) {
+  percents =
+    List.filled_by(lanes + 1, open => textbook_percent(open, rate, minutes, carried_in, arrivals))
+  fewest = percents.find_where(percent => percent >= F64(target) - 5e-10)
+
+  checkpoint = Checkpoint {
+    lanes,
+    rate,
+    wait: 1m * minutes,
+    target: Percent.units(target * 1_000_000_000),
+  }
+
+  choice = recommend(checkpoint, Demand { carried_in, arrivals })
+  expect choice.lanes == (fewest else lanes) and choice.is_over_capacity == (fewest is none)
+  expect (F64(choice.on_time.units) / 1e9 - percents[choice.lanes]).abs() < 1e-8
+}
+
+test "any settings give a percentage" (checkpoint: Checkpoint, lanes: u8, demand: Demand) {
+  expect 0 <= recommend(Checkpoint { ..checkpoint, lanes }, demand).on_time <= 100
+}
