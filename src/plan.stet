@@ -1,0 +1,49 @@
+// The new plan for a day, in which each period inherits the queue that the last one left.
+import ./checkpoint { Checkpoint }
+import ./model { Demand, Recommendation }
+import ./schedule { Passengers, max_count }
+
+pub data Step { demand: Demand, choice: Recommendation, served: Passengers, waiting: Passengers }
+
+pub fn plan_day(checkpoint: Checkpoint, arrivals: [Passengers]) -> List<Step> {
+  require arrivals.sum() <= max_count
+  claim result.size == arrivals.size
+
+  // By the end of any period, everyone who has arrived has been served or is still waiting.
+  claim every at, step in result {
+    arrivals[..at + 1].sum() == result[..at + 1].sum(each => each.served) + step.waiting
+  }
+
+  claim every at, step in result {
+    step.demand.arrivals == arrivals[at]
+      and step.demand.carried_in == if at == 0 { 0 } else { result[at - 1].waiting }
+      and model.is_right(step.choice, checkpoint, step.demand)
+  }
+
+  var steps = List<Step>()
+  for count in arrivals {
+    carried_in = steps.last()?.waiting else 0
+    steps.push(plan_period(checkpoint, Demand { carried_in, arrivals: count }))
+  }
+
+  steps
+}
+
+fn plan_period(checkpoint: Checkpoint, demand: Demand) -> Step {
+  require demand.carried_in + demand.arrivals <= max_count
+  claim result.served + result.waiting == demand.carried_in + demand.arrivals
+
+  // The queue never grows without a warning.
+  claim if result.waiting > demand.carried_in { result.choice.is_over_capacity }
+
+  // Lanes don't work faster than their hourly rate, or leave anyone whom they had time for.
+  claim 4 * result.served <= result.choice.lanes * checkpoint.rate
+  claim if result.waiting > 0 {
+    4 * (result.served + 1) > result.choice.lanes * checkpoint.rate
+  }
+
+  choice = model.recommend(checkpoint, demand)
+  present = demand.carried_in + demand.arrivals
+  served = min(present, model.capacity(checkpoint, choice.lanes))
+  Step { demand, choice, served, waiting: present - served }
+}
