@@ -25,3 +25,21 @@ pub data Checkpoint {
 }
 
 pub Checkpoint is cli.Cli { target as "--target PERCENT" }
+
+// Lanes open two by two, and an odd lane out needs a pair's staff to itself.
+pub fn Checkpoint.paired_staff(self, lanes: Lanes) -> Int {
+  claim result
+    == (lanes / 2) * (2 * @lane_staff + @pair_staff) + (lanes % 2) * (@lane_staff + @pair_staff)
+  claim result <= @unpaired_staff(lanes)
+
+  lanes * @lane_staff + lanes.ceil_div(2) * @pair_staff
+}
+
+pub fn Checkpoint.unpaired_staff(self, lanes: Lanes) -> Int {
+  lanes * (Int(@lane_staff) + @pair_staff)
+}
+
+test "the second lane of a pair needs only its own staff" {
+  expect [0, 1, 2, 3, 4].map(lanes => Checkpoint {}.paired_staff(lanes)) == [0, 6, 10, 16, 20]
+  expect Checkpoint {}.unpaired_staff(4) == 24
+}

@@ -24,6 +24,16 @@ test "the tables run from the first passenger to the last" with scenarios {
   })
 }
 
+test "the new table keeps lanes open for a queue after the last arrival" with scenarios {
+  with_tool(() => {
+    output = run_command("flights.csv --lanes 2 --rate 60").stdout
+    expect rows_for("08:30", output)[..2]
+      == ["08:30 0 0 0 100.0%", "08:30 132 0 30 102 2 10 - OVER CAPACITY"]
+    expect rows_for("09:30", output)[1] == "09:30 12 0 12 0 2 10 - OVER CAPACITY"
+    expect rows_for("09:45", output).is_empty()
+  })
+}
+
 test "a day without passengers needs no lanes" with scenarios {
   with_tool(() => {
     expect run_command("-", input: each("departure,passengers\n", "departure,passengers\n09:00,0"))

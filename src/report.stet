@@ -6,7 +6,7 @@ import ./day
 
 pub fn render(checkpoint: Checkpoint, whole_day: [Period]) -> Text {
   periods = working_hours(whole_day) else return "No passengers, so no lanes are needed.\n"
-  [heading(checkpoint), old_table(periods)].join("\n")
+  [heading(checkpoint), old_table(periods), new_table(periods)].join("\n")
 }
 
 // Leaves out the periods before the first passenger and after the last.
@@ -16,7 +16,9 @@ fn working_hours(periods: [Period]) -> [Period]? {
   periods[first..=last]
 }
 
-fn has_passengers(period: Period) -> Bool { period.arrivals > 0 }
+fn has_passengers(period: Period) -> Bool {
+  period.step.demand.carried_in + period.step.demand.arrivals > 0
+}
 
 fn heading(checkpoint: Checkpoint) -> Text {
   target = checkpoint.target.text().without_trailing_zeros()
@@ -34,11 +36,29 @@ fn old_table(periods: [Period]) -> Text {
     ["period", "arrive", "lanes", "staff", "on time", ""],
     periods.map(period => [
       day.start_time(period.index),
-      "{period.arrivals}",
+      "{period.step.demand.arrivals}",
       "{period.legacy.lanes}",
       "{period.legacy.staff}",
       period.legacy.on_time().map(percent_text) else "NaN",
       capacity_mark(period.legacy.is_over_capacity),
+    ]),
+  )
+}
+
+fn new_table(periods: [Period]) -> Text {
+  section(
+    "NEW: recurrence, carried queue, staff shared between paired lanes",
+    ["period", "carried in", "arrive", "served", "waiting", "lanes", "staff", "on time", ""],
+    periods.map(period => [
+      day.start_time(period.index),
+      "{period.step.demand.carried_in}",
+      "{period.step.demand.arrivals}",
+      "{period.step.served}",
+      "{period.step.waiting}",
+      "{period.step.choice.lanes}",
+      "{period.staff}",
+      percent_text(period.step.choice.on_time),
+      capacity_mark(period.step.choice.is_over_capacity),
     ]),
   )
 }
