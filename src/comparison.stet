@@ -1,10 +1,36 @@
-// Runs the formulas on the same arrivals.
-import ./checkpoint { Checkpoint }
+// Runs both formulas on the same arrivals, and puts each difference down to its cause. To tell the
+// causes apart, it goes from the old answer to the new by one change at a time: first the
+// recurrence, then the carried queue, and then the shared staff.
+import ./checkpoint { Checkpoint, Percent }
 import ./legacy { Advice, OldModule }
+import ./model { Demand, Recommendation }
 import ./plan { Step }
 import ./schedule { Passengers }
 
-pub data Period { index: Size, legacy: Advice, step: Step, staff: Int }
+// The ways in which the old arithmetic can fail, the worst first.
+pub type Fault =
+  | missed_over_capacity
+  | false_over_capacity
+  | not_a_number
+  | wrong_lanes
+  | wrong_percentage
+
+// What each cause adds to the old number.
+pub data Changes { numerical: Int, backlog: Int, pairing: Int = 0 }
+
+pub fn Changes.total(self) -> Int { @numerical + @backlog + @pairing }
+
+pub data Difference {
+  fault: Fault?,
+  is_over_capacity_by_backlog: Bool,
+  lanes: Changes,
+  staff: Changes,
+}
+
+pub data Period { index: Size, legacy: Advice, step: Step, staff: Int, difference: Difference }
+
+// The tables show tenths of a point, so a smaller error isn't worth a remark.
+const visible_error: Percent = 0.1
 
 pub fn compare(checkpoint: Checkpoint, arrivals: [Passengers]) -> List<Period> {
   var periods = List<Period>()
@@ -15,8 +41,47 @@ pub fn compare(checkpoint: Checkpoint, arrivals: [Passengers]) -> List<Period> {
       legacy: advice,
       step,
       staff: checkpoint.paired_staff(step.choice.lanes),
+      difference: explain(checkpoint, advice, step),
     })
   }
 
   periods
+}
+
+fn explain(checkpoint: Checkpoint, advice: Advice, step: Step) -> Difference {
+  proved require model.is_right(step.choice, checkpoint, step.demand)
+  claim advice.lanes + result.lanes.total() == step.choice.lanes
+  claim advice.staff + result.staff.total() == checkpoint.paired_staff(step.choice.lanes)
+
+  // Neither cause is blamed where it's absent.
+  claim if step.demand.carried_in == 0 {
+    result.lanes.backlog == 0
+      and result.staff.backlog == 0
+      and not result.is_over_capacity_by_backlog
+  }
+
+  claim if result.fault is none { result.lanes.numerical == 0 }
+
+  // This is what the old module would have said if its arithmetic were sound.
+  sound = model.recommend(checkpoint, Demand { arrivals: step.demand.arrivals })
+  lanes = step.choice.lanes
+  Difference {
+    fault: find_fault(advice, sound),
+    is_over_capacity_by_backlog: step.choice.is_over_capacity and not sound.is_over_capacity,
+    lanes: Changes { numerical: sound.lanes - advice.lanes, backlog: lanes - sound.lanes },
+    staff: Changes {
+      numerical: checkpoint.unpaired_staff(sound.lanes) - advice.staff,
+      backlog: checkpoint.unpaired_staff(lanes) - checkpoint.unpaired_staff(sound.lanes),
+      pairing: checkpoint.paired_staff(lanes) - checkpoint.unpaired_staff(lanes),
+    },
+  }
+}
+
+fn find_fault(advice: Advice, sound: Recommendation) -> Fault? {
+  if sound.is_over_capacity and not advice.is_over_capacity { return :missed_over_capacity }
+  if advice.is_over_capacity and not sound.is_over_capacity { return :false_over_capacity }
+  on_time = advice.on_time() else return :not_a_number
+  if advice.lanes != sound.lanes { return :wrong_lanes }
+  if (on_time - sound.on_time).abs() >= visible_error { return :wrong_percentage }
+  none
 }

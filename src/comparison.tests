@@ -1,0 +1,56 @@
+fn last_difference(checkpoint: Checkpoint, arrivals: [Passengers]) -> Difference {
+  compare(checkpoint, arrivals)[arrivals.size - 1].difference
+}
+
+test "the real overflow gives each kind of fault" {
+  expect last_difference(Checkpoint {}, [375]).fault is none
+  expect last_difference(Checkpoint { lanes: 34 }, [1274]).fault == :missed_over_capacity
+  expect last_difference(Checkpoint { lanes: 13, wait: 0s, target: 70 }, [375]).fault
+    == :false_over_capacity
+  expect last_difference(Checkpoint {}, [1250]).fault == :not_a_number
+  expect last_difference(Checkpoint { wait: 1m, target: 99.97 }, [375]).fault == :wrong_lanes
+  expect last_difference(Checkpoint { lanes: 13, wait: 0s }, [375]).fault == :wrong_percentage
+}
+
+test "one period can differ for all three reasons" {
+  // The old module stops at 34 lanes where 35 are needed, and a queue of 450 makes that 38.
+  expect last_difference(Checkpoint { lanes: 40 }, [1950, 1274]) == Difference {
+    fault: :not_a_number,
+    is_over_capacity_by_backlog: false,
+    lanes: Changes { numerical: 1, backlog: 3 },
+    staff: Changes { numerical: 6, backlog: 18, pairing: -38 },
+  }
+}
+
+test "backlog is blamed for being over capacity only if the arrivals alone would fit" {
+  expect last_difference(Checkpoint { lanes: 4 }, [300, 10]).is_over_capacity_by_backlog
+  expect not last_difference(Checkpoint { lanes: 4 }, [300, 300]).is_over_capacity_by_backlog
+}
+
+type SafeLanes = Int where 0 <= it <= 12
+type Crowd = Int where 0 <= it <= 2000
+
+test "while the factorials fit, the two formulas agree" (
+  lanes: SafeLanes,
+  seconds: u8,
+  counts: List<Crowd>,
+) {
+  checkpoint = Checkpoint { lanes, wait: 1s * seconds }
+  for period in compare(checkpoint, counts.map(count => Passengers(count / 4))) {
+    expect period.difference.fault is none and period.difference.staff.numerical == 0
+  }
+}
+
+test "backlog only adds lanes, and leaves the numerical failures as they were" (
+  lanes: u8,
+  seconds: u8,
+  counts: List<Crowd>,
+) {
+  checkpoint = Checkpoint { lanes: lanes % 50, wait: 5s * seconds }
+  for period in compare(checkpoint, counts.map(count => Passengers(count))) {
+    alone = last_difference(checkpoint, [period.step.demand.arrivals])
+    expect period.difference.lanes.backlog >= 0
+    expect period.difference.fault == alone.fault
+    expect period.difference.lanes.numerical == alone.lanes.numerical
+  }
+}
