@@ -27,6 +27,10 @@ pub data Difference {
   staff: Changes,
 }
 
+pub fn Difference.is_changed_by_backlog(self) -> Bool {
+  @lanes.backlog != 0 or @is_over_capacity_by_backlog
+}
+
 pub data Period { index: Size, legacy: Advice, step: Step, staff: Int, difference: Difference }
 
 // The tables show tenths of a point, so a smaller error isn't worth a remark.

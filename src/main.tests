@@ -1,4 +1,5 @@
 // These tests run the real main, and the real C module, on a simulated machine.
+import time
 import server/scenarios { CommandResult, run_command, start_command }
 
 const one_flight = "flight,departure,passengers\nAB1,09:00,400\n"
@@ -82,5 +83,56 @@ test "a reader that goes away ends the tool with 141" with scenarios {
     process = start_command("flights.csv")
     process.close_output()
     expect process.wait_for_exit(1m) == 141
+  })
+}
+
+test "those left at midnight are reported as still waiting" with scenarios {
+  with_tool(() => {
+    // From 20:45, one lane serves one passenger in each of 13 periods.
+    output = run_command("- --lanes 1 --rate 4", input: "departure,passengers\n23:59,100").stdout
+    expect rows_for("Passengers:", output)
+      == ["Passengers: 100 arrived = 13 served + 87 still waiting"]
+  })
+}
+
+const morning_flights: [u8] = embed "../sample/morning.csv"
+const morning_report: [u8] = embed "../sample/morning.txt"
+
+test "the README's example prints the sample report" with scenarios {
+  with_tool(() => {
+    expect run_command("- --wait 3m", input: morning_flights)
+      == CommandResult { stdout: morning_report.utf8_lossy() }
+  })
+}
+
+// Returns one column of the table that has this title.
+fn column(output: Str, title: Str, position: Int) -> List<Int> {
+  section = output.split_text("\n\n").first_where(text => text.starts_with(title))
+    else panic("no such table")
+  section.lines()[2..]
+    .map(line => line.words().list()[position].to_int() else panic("not a number"))
+}
+
+test "the printed tables add up, and agree with each other" (
+  flights: List<(time.TimeOfDay, u16)>,
+  lanes: u8,
+) with scenarios {
+  var input = "departure,passengers\n12:00,1\n"
+  for (departure, passengers) in flights { input.add("{departure},{passengers}\n") }
+  with_tool(() => {
+    output = run_command("- --lanes {lanes}", input: input).stdout
+    arrivals = column(output, "NEW", 2)
+    expect arrivals == column(output, "OLD", 1)
+    expect arrivals.sum() == 1 + flights.sum(flight => Int(flight.1))
+
+    served = column(output, "NEW", 3)
+    for at, waiting in column(output, "NEW", 4) {
+      expect arrivals[..=at].sum() == served[..=at].sum() + waiting
+    }
+
+    expect column(output, "CHANGES", 1) == column(output, "OLD", 2)
+    expect column(output, "CHANGES", 4) == column(output, "NEW", 5)
+    expect column(output, "TOTALS", 1) == [2, 3].map(at => column(output, "OLD", at).sum())
+    expect column(output, "TOTALS", 5) == [5, 6].map(at => column(output, "NEW", at).sum())
   })
 }

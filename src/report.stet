@@ -1,12 +1,19 @@
 // Lays out the staffing tables as text.
 import unicode
 import ./checkpoint { Checkpoint, Percent }
-import ./comparison { Period }
+import ./comparison { Changes, Fault, Period }
 import ./day
 
 pub fn render(checkpoint: Checkpoint, whole_day: [Period]) -> Text {
   periods = working_hours(whole_day) else return "No passengers, so no lanes are needed.\n"
-  [heading(checkpoint), old_table(periods), new_table(periods)].join("\n")
+  [
+    heading(checkpoint),
+    old_table(periods),
+    new_table(periods),
+    changes_table(periods),
+    totals_table(periods),
+    summary(periods),
+  ].join("\n")
 }
 
 // Leaves out the periods before the first passenger and after the last.
@@ -63,10 +70,95 @@ fn new_table(periods: [Period]) -> Text {
   )
 }
 
-// Every table has a label first and a remark last, with numbers between them.
+fn changes_table(periods: [Period]) -> Text {
+  section(
+    "CHANGES: from old to new, by cause",
+    ["period", "old lanes", "numerical", "backlog", "new lanes", "old staff", "new staff", ""],
+    periods.map(period => [
+      day.start_time(period.index),
+      "{period.legacy.lanes}",
+      signed(period.difference.lanes.numerical),
+      signed(period.difference.lanes.backlog),
+      "{period.step.choice.lanes}",
+      "{period.legacy.staff}",
+      "{period.staff}",
+      remarks(period),
+    ]),
+  )
+}
+
+fn remarks(period: Period) -> Text {
+  var parts = List<Text>()
+  if period.difference.fault is some(fault) { parts.push("numerical: {fault_text(fault)}") }
+  if period.difference.is_changed_by_backlog() {
+    outcome = if period.difference.is_over_capacity_by_backlog { ", over capacity" } else { "" }
+    parts.push("backlog: {period.step.demand.carried_in} carried in{outcome}")
+  }
+
+  parts.join("; ")
+}
+
+table fault_text(fault: Fault) -> Str {
+  :missed_over_capacity => "missed over capacity"
+  :false_over_capacity  => "false over capacity"
+  :not_a_number         => "not a number"
+  :wrong_lanes          => "wrong lane count"
+  :wrong_percentage     => "wrong percentage"
+}
+
+fn totals_table(periods: [Period]) -> Text {
+  section(
+    "TOTALS: in quarter hours worked",
+    ["of", "old", "numerical", "backlog", "pairing", "new"],
+    [
+      totals_row(
+        "lanes",
+        periods.sum(period => period.legacy.lanes),
+        periods.map(period => period.difference.lanes),
+      ),
+      totals_row(
+        "staff",
+        periods.sum(period => period.legacy.staff),
+        periods.map(period => period.difference.staff),
+      ),
+    ],
+  )
+}
+
+fn totals_row(label: Str, old_total: Int, changes: [Changes]) -> List<Text> {
+  [
+    label,
+    "{old_total}",
+    signed(changes.sum(change => change.numerical)),
+    signed(changes.sum(change => change.backlog)),
+    signed(changes.sum(change => change.pairing)),
+    "{old_total + changes.sum(change => change.total())}",
+  ]
+}
+
+fn summary(periods: [Period]) -> Text {
+  require not periods.is_empty()
+
+  arrived = periods.sum(period => period.step.demand.arrivals)
+  served = periods.sum(period => period.step.served)
+  waiting = periods[periods.size - 1].step.waiting
+  faults = periods.count(period => period.difference.fault is not none)
+  backlogs = periods.count(period => period.difference.is_changed_by_backlog())
+  old_over = periods.count(period => period.legacy.is_over_capacity)
+  new_over = periods.count(period => period.step.choice.is_over_capacity)
+  """
+    Passengers: {arrived} arrived = {served} served + {waiting} still waiting
+    Periods with a numerical failure: {faults}
+    Periods changed by backlog: {backlogs}
+    Periods over capacity: {old_over} old, {new_over} new
+
+    """
+}
+
+// The first column labels the rows, one with no heading holds remarks, and the rest hold numbers.
 fn section(title: Str, take header: List<Text>, take rows: List<List<Text>>) -> Text {
   alignments = List.filled_by(header.size, column => {
-    if 0 < column < header.size - 1 { unicode.Align.right } else { unicode.Align.left }
+    if column > 0 and header[column] != "" { unicode.Align.right } else { unicode.Align.left }
   })
 
   rows.insert(0, header)
@@ -84,6 +176,10 @@ fn percent_text(percent: Percent) -> Text {
 expect percent_text(94.999) == "94.9%"
 expect percent_text(100) == "100.0%"
 expect percent_text(0) == "-"
+
+fn signed(change: Int) -> Text {
+  if change > 0 { "+{change}" } else { "{change}" }
+}
 
 fn capacity_mark(is_over_capacity: Bool) -> Text {
   if is_over_capacity { "OVER CAPACITY" } else { "" }
