@@ -21,9 +21,23 @@ expect_text() {
 printf 'departure,passengers\n09:00,6700\n' > flights.csv
 expect_exit 0 "$PROGRAM" flights.csv
 expect_text out NaN
+tr -s ' ' < out > squeezed
+expect_text squeezed '07:15 34 +1 0 35 204 176 numerical: not a number'
 
 expect_exit 2 "$PROGRAM" missing
 expect_text err 'no such file or folder'
 
 expect_exit 0 "$PROGRAM" --help
 expect_text out usage
+
+# The most passengers that a day can have, first with too few lanes and then with plenty.
+printf 'departure,passengers\n12:00,2147483647\n' > largest.csv
+expect_exit 0 "$PROGRAM" largest.csv
+expect_text out '2147483647 arrived = 81000 served + 2147402647 still waiting'
+expect_exit 0 "$PROGRAM" largest.csv --lanes 2147483647 --wait 0s
+expect_text out '2147483647 served + 0 still waiting'
+expect_text out 'Periods with a numerical failure: 10'
+
+{ echo departure,passengers; yes 12:00,200 | head -n 1000000; } > many.csv
+expect_exit 0 "$PROGRAM" many.csv
+expect_text out 'Passengers: 200000000 arrived'
