@@ -23,3 +23,19 @@ SPEC.md is a short brief, so these were decided without the owner.
 6. Every difference between the tables is put down to its cause. Backlog is never blamed when nobody
    was carried in, and never changes what counts as a numerical failure.
 7. The new formula gives a real probability however many lanes there are.
+
+## Other rules
+- Passengers show up in the ten periods that start three hours before their flight's quarter hour.
+- The day runs from 21:00 on the evening before (`21:00-1d`), with no queue, to midnight. Anyone left
+  then is reported as still waiting. Nobody leaves the queue, even after their flight has gone.
+- The tables run from the first period with passengers to the last. An empty period needs no lanes.
+- Each period is judged alone, so a carried queue that's short enough to meet the target may take
+  several periods to clear.
+- The old table gives every lane its own copy of the staff that a pair could share.
+- A numerical failure is an old answer that isn't a number, or that differs from the recurrence's in
+  its lanes, in its over-capacity mark, or by a tenth of a point on time. An overflow that changes
+  none of these isn't reported.
+- An exact tie meets the target, to nine decimal places. Printed percentages are rounded down.
+- Columns other than `departure` and `passengers` are ignored, and a repeated row is another flight.
+- A day's passengers, the lanes and the rate have to fit in the old module's 32-bit int, and each
+  staff option in 16 bits. The rate is at least 4, which is one passenger a period.
