@@ -37,6 +37,12 @@ pub data Period { index: Size, legacy: Advice, step: Step, staff: Int, differenc
 const visible_error: Percent = 0.1
 
 pub fn compare(checkpoint: Checkpoint, arrivals: [Passengers]) -> List<Period> {
+  claim result.map(period => period.step) == plan.plan_day(checkpoint, arrivals)
+  claim every period in result {
+    period.staff == checkpoint.paired_staff(period.step.choice.lanes)
+      and period.difference == explain(checkpoint, period.legacy, period.step)
+  }
+
   var periods = List<Period>()
   for index, step in plan.plan_day(checkpoint, arrivals) {
     advice = OldModule.advise(checkpoint, step.demand.arrivals)

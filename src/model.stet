@@ -17,6 +17,8 @@ pub fn recommend(checkpoint: Checkpoint, demand: Demand) -> Recommendation {
   loop {
     invariant lanes <= checkpoint.lanes
     invariant identical(blocking, erlang.blocking(lanes, load(checkpoint, demand)))
+
+    // Trying every count in order finds the smallest, without assuming that more lanes help.
     invariant every fewer in 0..lanes { not meets_target(checkpoint, demand, fewer) }
 
     on_time = on_time_given(checkpoint, demand, lanes, blocking)

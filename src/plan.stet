@@ -20,6 +20,17 @@ pub fn plan_day(checkpoint: Checkpoint, arrivals: [Passengers]) -> List<Step> {
       and model.is_right(step.choice, checkpoint, step.demand)
   }
 
+  // The queue never grows without a warning.
+  claim every step in result {
+    if step.waiting > step.demand.carried_in { step.choice.is_over_capacity }
+  }
+
+  // Lanes don't work faster than their hourly rate, or leave anyone whom they had time for.
+  claim every step in result {
+    4 * step.served <= step.choice.lanes * checkpoint.rate
+      and (step.waiting == 0 or 4 * (step.served + 1) > step.choice.lanes * checkpoint.rate)
+  }
+
   var steps = List<Step>()
   for count in arrivals {
     carried_in = steps.last()?.waiting else 0
@@ -32,15 +43,6 @@ pub fn plan_day(checkpoint: Checkpoint, arrivals: [Passengers]) -> List<Step> {
 fn plan_period(checkpoint: Checkpoint, demand: Demand) -> Step {
   require demand.carried_in + demand.arrivals <= max_count
   claim result.served + result.waiting == demand.carried_in + demand.arrivals
-
-  // The queue never grows without a warning.
-  claim if result.waiting > demand.carried_in { result.choice.is_over_capacity }
-
-  // Lanes don't work faster than their hourly rate, or leave anyone whom they had time for.
-  claim 4 * result.served <= result.choice.lanes * checkpoint.rate
-  claim if result.waiting > 0 {
-    4 * (result.served + 1) > result.choice.lanes * checkpoint.rate
-  }
 
   choice = model.recommend(checkpoint, demand)
   present = demand.carried_in + demand.arrivals
