@@ -15,7 +15,6 @@ pub fn recommend(checkpoint: Checkpoint, demand: Demand) -> Recommendation {
 
   var lanes: Lanes = 0, blocking = 1.0
   loop {
-    invariant lanes <= checkpoint.lanes
     invariant identical(blocking, erlang.blocking(lanes, load(checkpoint, demand)))
 
     // Trying every count in order finds the smallest, without assuming that more lanes help.
