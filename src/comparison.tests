@@ -41,6 +41,34 @@ test "while the factorials fit, the two formulas agree" (
   }
 }
 
+type Rate = Int where 4 <= it <= 400
+type Tenths = Int where 1 <= it <= 999
+
+test "while the factorials fit, the two formulas agree under any settings" (
+  lanes: SafeLanes,
+  rate: Rate,
+  milliseconds: u16,
+  target: Tenths,
+  lane_staff: u16,
+  pair_staff: u16,
+  arrivals: Crowd,
+) {
+  checkpoint = Checkpoint {
+    lanes,
+    rate,
+    wait: 1ms * milliseconds,
+    target: Percent.units(target * 100_000_000),
+    lane_staff,
+    pair_staff,
+  }
+
+  // These loads run from none to 15 lanes' worth.
+  period = compare(checkpoint, [Passengers(arrivals * rate / 533)])[0]
+  expect period.difference.fault is none and period.difference.staff.numerical == 0
+  expect period.legacy.on_time() is some(on_time)
+    and (on_time - period.step.choice.on_time).abs() <= 0.000000001
+}
+
 test "backlog only adds lanes, and leaves the numerical failures as they were" (
   lanes: u8,
   seconds: u8,

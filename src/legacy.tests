@@ -42,6 +42,28 @@ test "a small checkpoint gets the textbook answer" {
   expect (advice.on_time_percent - 1900.0 / 23.0).abs() < 1e-9
 }
 
+test "the old module is given every setting" {
+  // With a load of 2, four lanes have a chance of waiting of 4/23, and two lanes' worth of spare
+  // rate. That's one passenger in 22.5 seconds.
+  checkpoint = Checkpoint {
+    lanes: 5,
+    rate: 80,
+    wait: 22.5s,
+    target: 90.5,
+    lane_staff: 7,
+    pair_staff: 3,
+  }
+
+  advice = OldModule.advise(checkpoint, 40)
+  expect advice.lanes == 4 and advice.staff == 40 and not advice.is_over_capacity
+  expect (advice.on_time_percent - (100.0 - 400.0 / 23.0 / 1.0.exp())).abs() < 1e-9
+}
+
+test "the most staff that the options allow don't overflow" {
+  checkpoint = Checkpoint { lanes: 500_000_000, rate: 4, lane_staff: 65_535, pair_staff: 65_535 }
+  expect OldModule.advise(checkpoint, max_count).staff == 65_535_000_000_000
+}
+
 test "too few lanes are over capacity" {
   lanes = each(0..=3)
   advice = OldModule.advise(Checkpoint { lanes, wait: 0s, target: 80 }, 75)
