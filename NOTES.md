@@ -35,7 +35,8 @@ SPEC.md is a short brief, so these were decided without the owner.
 - A numerical failure is an old answer that isn't a number, or that differs from the recurrence's in
   its lanes, in its over-capacity mark, or by a tenth of a point on time. An overflow that changes
   none of these isn't reported.
-- An exact tie meets the target, to nine decimal places. Printed percentages are rounded down.
+- An exact tie meets the target in both tables, to nine decimal places. Printed percentages are
+  rounded down.
 - Columns other than `departure` and `passengers` are ignored, and a repeated row is another flight.
 - A day's passengers, the lanes and the rate have to fit in the old module's 32-bit int, and each
   staff option in 16 bits. The rate is at least 4, which is one passenger a period.

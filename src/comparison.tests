@@ -69,6 +69,26 @@ test "while the factorials fit, the two formulas agree under any settings" (
     and (on_time - period.step.choice.on_time).abs() <= 0.000000001
 }
 
+test "an exact tie with the target meets it in both tables" {
+  // One lane that screens 100 in a period is busy for `arrivals` percent of the time.
+  arrivals = each(1..100)
+  checkpoint = Checkpoint {
+    lanes: each(1, 2),
+    rate: 400,
+    wait: 0s,
+    target: Percent.units((100 - arrivals) * 1_000_000_000),
+  }
+
+  period = compare(checkpoint, [arrivals])[0]
+  expect period.legacy.lanes == 1 and not period.legacy.is_over_capacity
+  expect period.difference.fault is none
+}
+
+test "a miss in the ninth decimal place is a miss in both tables" {
+  period = compare(Checkpoint { rate: 400, wait: 0s, target: 66.000000001 }, [34])[0]
+  expect period.legacy.lanes == 2 and period.step.choice.lanes == 2
+}
+
 test "backlog only adds lanes, and leaves the numerical failures as they were" (
   lanes: u8,
   seconds: u8,

@@ -23,7 +23,9 @@ static Advice legacy_advise(Checkpoint checkpoint, int64_t arrivals) {
     // The old module doesn't pair lanes, so each has its own copy of the staff that a pair shares.
     .staff_per_lane = checkpoint.lane_staff + checkpoint.pair_staff,
     .target_seconds = checkpoint.wait / 1e6,
-    .target_percent = checkpoint.target.units / 1e9,
+    // The old module compares floats as they are. Half a unit of slack lets an exact tie meet the
+    // target, as rounding does in the new formula, so that a tie isn't taken for an overflow.
+    .target_percent = (checkpoint.target.units - 0.5) / 1e9,
   };
   struct staffing_advice advice = staffing_advise(&settings, (int)arrivals);
   return (Advice){
