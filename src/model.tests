@@ -85,3 +85,29 @@ test "the search agrees with trying every count in the textbook formula" (
 test "any settings give a percentage" (checkpoint: Checkpoint, lanes: u8, demand: Demand) {
   expect 0 <= recommend(Checkpoint { ..checkpoint, lanes }, demand).on_time <= 100
 }
+
+// The search stops at the first count that meets the target, so this is what makes an unmarked
+// period one in which opening every lane would meet it too.
+test "another lane never makes anyone later" (
+  rate: Rate,
+  seconds: u16,
+  carried_in: Crowd,
+  arrivals: Crowd,
+) {
+  checkpoint = Checkpoint { rate, wait: 1s * seconds }
+  demand = Demand { carried_in, arrivals }
+  var blocking = 1.0, previous = on_time_given(checkpoint, demand, 0, 1.0)
+  for lanes in 1..=200 {
+    blocking = erlang.next_blocking(blocking, lanes, load(checkpoint, demand))
+    on_time = on_time_given(checkpoint, demand, lanes, blocking)
+    expect on_time >= previous
+    previous = on_time
+  }
+}
+
+test "the search is right far beyond where any factorial fits" {
+  // With a load of 1950, exact fractions give 2000 lanes a chance of waiting of 0.17867506823.
+  checkpoint = Checkpoint { lanes: 5000, wait: 0s, target: 82 }
+  expect recommend(checkpoint, Demand { arrivals: 73_125 })
+    == Recommendation { lanes: 2000, on_time: 82.132493177, is_over_capacity: false }
+}
