@@ -72,6 +72,24 @@ fn explain(checkpoint: Checkpoint, advice: Advice, step: Step) -> Difference {
 
   claim if result.fault is none { result.lanes.numerical == 0 }
 
+  // The numerical part is settled by the arrivals alone, so no queue can change it.
+  spec alone = model.recommend(checkpoint, Demand { carried_in: 0, arrivals: step.demand.arrivals })
+  claim result.fault == find_fault(advice, alone)
+  claim result.lanes.numerical == alone.lanes - advice.lanes
+
+  // Backlog answers for the rest of the lanes, and for an alarm that the arrivals wouldn't raise.
+  claim result.lanes.backlog == step.choice.lanes - alone.lanes and result.lanes.pairing == 0
+  claim result.is_over_capacity_by_backlog
+    == (step.choice.is_over_capacity and not alone.is_over_capacity)
+  claim result.is_changed_by_backlog()
+    == (step.choice.lanes != alone.lanes
+      or (step.choice.is_over_capacity and not alone.is_over_capacity))
+
+  // Each lane that backlog adds brings its full staff, and each pair saves one shared crew.
+  spec staff_per_lane = checkpoint.lane_staff + checkpoint.pair_staff
+  claim result.staff.backlog == result.lanes.backlog * staff_per_lane
+  claim result.staff.pairing == -(step.choice.lanes / 2) * checkpoint.pair_staff
+
   // This is what the old module would have said if its arithmetic were sound.
   sound = model.recommend(checkpoint, Demand { arrivals: step.demand.arrivals })
   lanes = step.choice.lanes
@@ -88,6 +106,21 @@ fn explain(checkpoint: Checkpoint, advice: Advice, step: Step) -> Difference {
 }
 
 fn find_fault(advice: Advice, sound: Recommendation) -> Fault? {
+  // An old answer passes just if it has the same lanes and mark, and is within a tenth of a point.
+  claim (result is none)
+    == (advice.lanes == sound.lanes
+      and advice.is_over_capacity == sound.is_over_capacity
+      and advice.on_time() is some(percent)
+      and sound.on_time - 0.1 < percent < sound.on_time + 0.1)
+
+  // The fault that's named is the worst one that's there.
+  spec has_right_mark = advice.is_over_capacity == sound.is_over_capacity
+  claim (result == :missed_over_capacity) == (not has_right_mark and sound.is_over_capacity)
+  claim (result == :false_over_capacity) == (not has_right_mark and advice.is_over_capacity)
+  claim (result == :not_a_number) == (has_right_mark and advice.on_time() is none)
+  claim (result == :wrong_lanes)
+    == (has_right_mark and advice.on_time() is not none and advice.lanes != sound.lanes)
+
   if sound.is_over_capacity and not advice.is_over_capacity { return :missed_over_capacity }
   if advice.is_over_capacity and not sound.is_over_capacity { return :false_over_capacity }
   on_time = advice.on_time() else return :not_a_number

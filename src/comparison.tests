@@ -12,6 +12,14 @@ test "the real overflow gives each kind of fault" {
   expect last_difference(Checkpoint { lanes: 13, wait: 0s }, [375]).fault == :wrong_percentage
 }
 
+test "a percentage is wrong from a tenth of a point away, on either side" {
+  sound = Recommendation { lanes: 3, on_time: 96, is_over_capacity: false }
+  (on_time_percent, is_wrong) =
+    each((95.9, true), (95.900000001, false), (96.099999999, false), (96.1, true))
+  advice = Advice { lanes: 3, staff: 18, on_time_percent, is_over_capacity: false }
+  expect find_fault(advice, sound) == if is_wrong { :wrong_percentage } else { none }
+}
+
 test "one period can differ for all three reasons" {
   // The old module stops at 34 lanes where 35 are needed, and a queue of 450 makes that 38.
   expect last_difference(Checkpoint { lanes: 40 }, [1950, 1274]) == Difference {
