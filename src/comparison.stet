@@ -43,6 +43,15 @@ pub fn compare(checkpoint: Checkpoint, arrivals: [Passengers]) -> List<Period> {
       and period.difference == explain(checkpoint, period.legacy, period.step)
   }
 
+  // Each period has its own time, and the old module's answer for its own arrivals.
+  claim OldModule.advise.calls.size == result.size
+  claim every at, period in result {
+    period.index == at
+      and OldModule.advise.calls[at].args.checkpoint == checkpoint
+      and OldModule.advise.calls[at].args.arrivals == arrivals[at]
+      and identical(OldModule.advise.calls[at].result, some(period.legacy))
+  }
+
   var periods = List<Period>()
   for index, step in plan.plan_day(checkpoint, arrivals) {
     advice = OldModule.advise(checkpoint, step.demand.arrivals)
