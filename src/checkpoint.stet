@@ -36,6 +36,8 @@ pub fn Checkpoint.paired_staff(self, lanes: Lanes) -> Int {
 }
 
 pub fn Checkpoint.unpaired_staff(self, lanes: Lanes) -> Int {
+  claim result == lanes * @lane_staff + lanes * @pair_staff
+
   lanes * (Int(@lane_staff) + @pair_staff)
 }
 

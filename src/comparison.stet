@@ -52,6 +52,13 @@ pub fn compare(checkpoint: Checkpoint, arrivals: [Passengers]) -> List<Period> {
       and identical(OldModule.advise.calls[at].result, some(period.legacy))
   }
 
+  // Overflow changes the staff only by changing the lanes, and that's always reported.
+  claim every period in result {
+    period.difference.staff.numerical
+        == period.difference.lanes.numerical * (checkpoint.lane_staff + checkpoint.pair_staff)
+      and (period.difference.staff.numerical == 0 or period.difference.fault is not none)
+  }
+
   var periods = List<Period>()
   for index, step in plan.plan_day(checkpoint, arrivals) {
     advice = OldModule.advise(checkpoint, step.demand.arrivals)

@@ -17,6 +17,10 @@ pub port OldModule {
     require departures.sum(departure => departure.passengers) <= max_count
 
   advise(checkpoint: Checkpoint, arrivals: Passengers) readonly -> Advice
+    // No overflow can break these, so an answer that does mustn't be reported as one.
+    guarded claim result.staff == checkpoint.unpaired_staff(result.lanes)
+    guarded claim result.lanes <= checkpoint.lanes
+    guarded claim result.lanes == checkpoint.lanes or not result.is_over_capacity
 }
 
 // Returns how many passengers reach the checkpoint in each period of the day.
