@@ -6,6 +6,8 @@ fn arrivals_for(rows: Str) -> List<Passengers> {
   arrivals(Schedule.parse("departure,passengers\n{rows}"))
 }
 
+fn clock_text(minute: Int) -> Text { "{(minute / 60).zero_pad(2)}:{(minute % 60).zero_pad(2)}" }
+
 test "a flight's passengers arrive from three hours to half an hour before it" {
   counts = arrivals_for(each("09:00,100", "09:14,100"))
   expect day.start_time(36) == "06:00"
@@ -28,6 +30,24 @@ test "the largest flight is spread without overflow" {
 test "everyone arrives once" (rows: List<(time.TimeOfDay, u16)>) {
   flights = rows.map(((departure, passengers)) => Flight { departure, passengers })
   expect arrivals(Schedule(flights)).sum() == rows.sum(row => Int(row.1))
+}
+
+test "a flight at any minute peaks an hour and three quarters before its quarter hour" {
+  for minute in 0..1440 {
+    counts = arrivals_for("{clock_text(minute)},100")
+    peak = minute - minute % 15 - 105
+    expected = if peak < 0 { "{clock_text(peak + 1440)}-1d" } else { clock_text(peak) }
+    expect counts.find(19).map(day.start_time) == expected
+  }
+}
+
+test "rounding never puts the arrivals more than half a passenger off the curve" (
+  passengers: Passengers,
+) {
+  counts = arrivals_for("00:00,{passengers}")
+  for at, percent in [2, 7, 16, 30, 48, 67, 83, 93, 98, 100] {
+    expect (100 * counts[..=at].sum() - percent * passengers).abs() <= 50
+  }
 }
 
 test "an empty period needs no lanes" {
