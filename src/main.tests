@@ -35,6 +35,42 @@ test "the new table keeps lanes open for a queue after the last arrival" with sc
   })
 }
 
+test "every option reaches the heading and both tables" with scenarios {
+  with_tool(() => {
+    options = "--lanes 5 --rate 80 --wait 22500ms --target 90.5 --lane-staff 7 --pair-staff 3"
+    output = run_command("flights.csv {options}").stdout
+    expect output.lines()[..3] == [
+      "Target: 90.5% of passengers wait at most 22.5s",
+      "Lanes:  5 available, each screening 80 passengers an hour",
+      "Staff:  7 for each lane, and 3 that a pair can share",
+    ]
+
+    // 20 arrivals are a load of 1, so the chance of waiting is 1/3 for two lanes and 1/11 for
+    // three. Three lanes then get 1 - 1/(11e) through on time.
+    expect rows_for("06:15", output)
+      == ["06:15 20 3 30 96.6%", "06:15 0 20 20 0 3 27 96.6%", "06:15 3 0 0 3 30 27"]
+    expect rows_for("07:15", output)[0] == "07:15 76 5 50 73.6% OVER CAPACITY"
+  })
+}
+
+test "a repeated row is another flight, and other columns needn't be UTF-8" with scenarios {
+  row = concat([[0xe9], ",09:00,200\n"])
+  with_tool(() => {
+    expect run_command("-", input: concat(["to,departure,passengers\n", row, row]))
+      == run_command("flights.csv")
+  })
+}
+
+test "a day with too many passengers is refused, and not cut short" with scenarios {
+  with_tool(() => {
+    expect run_command("-", input: "departure,passengers\n06:00,2147483647\n07:00,1\n")
+      == CommandResult {
+        exit_code: 1,
+        stderr: "lanes: the flights have more than 2147483647 passengers in all\n",
+      }
+  })
+}
+
 test "a day without passengers needs no lanes" with scenarios {
   with_tool(() => {
     expect run_command("-", input: each("departure,passengers\n", "departure,passengers\n09:00,0"))
@@ -54,12 +90,16 @@ test "a bad schedule exits with 1, and a missing one with 2" with scenarios {
 test "an option that's out of range is refused by name" with scenarios {
   option = each(
     "--lanes=-1",
+    "--lanes=2147483648",
     "--rate=3",
+    "--rate=2147483648",
     "--wait=-1s",
     "--target=0",
     "--target=100",
     "--lane-staff=-1",
+    "--lane-staff=65536",
     "--pair-staff=-1",
+    "--pair-staff=65536",
   )
   with_tool(() => {
     refused = run_command("flights.csv {option}")

@@ -27,6 +27,12 @@ expect_text squeezed '07:15 34 +1 0 35 204 176 numerical: not a number'
 expect_exit 2 "$PROGRAM" missing
 expect_text err 'no such file or folder'
 
+# A report that couldn't be written mustn't look like a success.
+if [ -c /dev/full ]; then
+  expect_exit 3 sh -c '"$PROGRAM" flights.csv > /dev/full'
+  expect_text err 'the output is incomplete'
+fi
+
 expect_exit 0 "$PROGRAM" --help
 expect_text out usage
 
