@@ -89,6 +89,7 @@ test "an exact tie with the target meets it in both tables" {
 
   period = compare(checkpoint, [arrivals])[0]
   expect period.legacy.lanes == 1 and not period.legacy.is_over_capacity
+  expect period.legacy.on_time() == checkpoint.target
   expect period.difference.fault is none
 }
 
