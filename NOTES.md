@@ -34,7 +34,8 @@ SPEC.md is a short brief, so these were decided without the owner.
 - The old table gives every lane its own copy of the staff that a pair could share.
 - A numerical failure is an old answer that isn't a number, or that differs from the recurrence's in
   its lanes, in its over-capacity mark, or by a tenth of a point on time. An overflow that changes
-  none of these isn't reported.
+  none of these isn't reported. Only the worst is named: a wrong mark, then not a number, then the
+  lanes, then the percentage.
 - An exact tie meets the target in both tables, to nine decimal places. Printed percentages are
   rounded down.
 - Columns other than `departure` and `passengers` are ignored, and a repeated row is another flight.

@@ -45,19 +45,44 @@ queue uses up part of the allowed wait. If anyone is there, the target is missed
 Q/(cμ) > T. The period serves up to cμ/4 whole passengers, and the rest are carried on.
 
 ## How it's checked
-**Proved** of the new plan and the comparison, whenever they return:
+**Proved** of the new plan, whenever it returns:
 - By the end of each period, everyone who has arrived has been served or is still waiting. Lanes
   serve no more than their rate allows, and leave nobody whom they had time for.
 - No smaller lane count meets the target in the model. The recommended count meets it, or else is
-  every available lane, and just then is the period marked over capacity.
-- The queue never grows in a period that isn't marked.
+  every available lane, and just then is the period marked over capacity. The percentage on time is
+  the model's for that count.
+- In a period that isn't marked, the queue never grows, and the lanes are fast enough to clear the
+  carried queue within the target's wait, to a millisecond. An empty period opens no lanes.
 - Each pair of lanes, and any odd lane, has its full staff, and sharing never takes more.
-- The causes add up to the whole change in a period's lanes and staff. Backlog isn't blamed when
-  nobody was carried in, and a numerical change in lanes is always reported as a failure.
-- B and C stay between 0 and 1.
+- B and C stay between 0 and 1. The search for a lane count always ends, and nothing can crash it but
+  the check on its percentage, below.
 
-**Checked on every run:** the C module's arrivals add up to the schedule's passengers.
+**Proved** of the comparison, whenever it returns:
+- Each period keeps its place in the day, and its old answer is what the C module gave for the same
+  settings and arrivals.
+- The causes add up to the whole change in a period's lanes and staff. The numerical part is the
+  change to the recurrence's answer with no queue, so no queue can alter it. Backlog is the rest of
+  the change in lanes, with their full staff. Pairing saves one set of shared staff for each pair.
+- A numerical failure is found exactly when the old answer isn't a number, or differs from that
+  answer in its lanes, in its mark or by a tenth of a point, and the worst kind is the one named. A
+  numerical change in lanes or staff always comes with one.
+- A period counts as changed by backlog exactly when the queue changes its lanes or puts it over
+  capacity. That never happens when nobody was carried in.
 
-**Only tested:** that the code's model is the formula above (against exact fractions and the textbook
-formula), that backlog never removes lanes or changes the numerical failures, which kind of failure
-is named, the C module, reading the schedule, and printing.
+**Where the proofs stop.** "The model" in a claim is the code's own formula, so a slip in that formula
+could leave the claims true. They start from the arrivals and the settings, and end before the report
+is laid out. They say nothing about what the C module works out.
+
+**Checked on every run,** which stops with exit code 101 if one fails:
+- The C module's arrivals add up to the schedule's passengers.
+- Its staff match its lanes, it opens no more lanes than there are, and it marks a period only when
+  they're all open.
+- The new formula's percentage is a number from 0 to 100.
+
+**Only tested:**
+- That the code's model is the formula above, against exact fractions and the textbook formula.
+- That another lane never lowers the percentage, and that backlog never removes lanes.
+- The C module: when passengers arrive, that it's given every setting, reading its percentage, and
+  that it agrees with the recurrence up to 12 lanes.
+- Reading the schedule and the options, and the exit codes.
+- Printing, including the totals. Each row is compared with a plain model of the report.
