@@ -54,8 +54,8 @@ Q/(cμ) > T. The period serves up to cμ/4 whole passengers, and the rest are ca
 - In a period that isn't marked, the queue never grows, and the lanes are fast enough to clear the
   carried queue within the target's wait, to a millisecond. An empty period opens no lanes.
 - Each pair of lanes, and any odd lane, has its full staff, and sharing never takes more.
-- B and C stay between 0 and 1. The search for a lane count always ends, and nothing can crash it but
-  the check on its percentage, below.
+- B and C stay between 0 and 1. The search for a lane count always ends, and nothing can crash it
+  but the check on its percentage, below.
 
 **Proved** of the comparison, whenever it returns:
 - Each period keeps its place in the day, and its old answer is what the C module gave for the same
@@ -69,9 +69,9 @@ Q/(cμ) > T. The period serves up to cμ/4 whole passengers, and the rest are ca
 - A period counts as changed by backlog exactly when the queue changes its lanes or puts it over
   capacity. That never happens when nobody was carried in.
 
-**Where the proofs stop.** "The model" in a claim is the code's own formula, so a slip in that formula
-could leave the claims true. They start from the arrivals and the settings, and end before the report
-is laid out. They say nothing about what the C module works out.
+**Where the proofs stop.** "The model" in a claim is the code's own formula, so a slip in it could
+leave the claims true. The proofs start from the arrivals and the settings, and end before the
+report is laid out. They say nothing about what the C module works out.
 
 **Checked on every run,** which stops with exit code 101 if one fails:
 - The C module's arrivals add up to the schedule's passengers.

@@ -77,7 +77,8 @@ fn PlainPeriod.rows(self) -> [Text; 3] {
     "{@time} {demand.carried_in} {demand.arrivals} {served} {waiting} {choice.lanes} {@staff} "
       + "{plain_percent(choice.on_time)}{plain_mark(choice.is_over_capacity)}",
     "{@time} {@before.lanes} {plain_change(@before.lanes, @alone.lanes)} "
-      + "{plain_change(@alone.lanes, choice.lanes)} {choice.lanes} {@before.staff} {@staff} {remarks}",
+      + "{plain_change(@alone.lanes, choice.lanes)} {choice.lanes} "
+      + "{@before.staff} {@staff} {remarks}",
   ]
 }
 
@@ -113,6 +114,7 @@ fn plain_sections(checkpoint: Checkpoint, arrivals: [Passengers]) -> List<List<T
   crew = Int(checkpoint.lane_staff) + checkpoint.pair_staff
   staff = periods.sum(period => period.staff)
   served = periods.sum(period => period.step.served)
+  left = arrivals.sum() - served
   failures = periods.count(period => period.numerical_remark() is not none)
   backlogs = periods.count(period => period.backlog_remark() is not none)
   old_over = periods.count(period => period.before.is_over_capacity)
@@ -125,7 +127,7 @@ fn plain_sections(checkpoint: Checkpoint, arrivals: [Passengers]) -> List<List<T
   ])
 
   sections.push([
-    "Passengers: {arrivals.sum()} arrived = {served} served + {arrivals.sum() - served} still waiting",
+    "Passengers: {arrivals.sum()} arrived = {served} served + {left} still waiting",
     "Periods with a numerical failure: {failures}",
     "Periods changed by backlog: {backlogs}",
     "Periods over capacity: {old_over} old, {new_over} new",
