@@ -61,6 +61,14 @@ test "a repeated row is another flight, and other columns needn't be UTF-8" with
   })
 }
 
+test "other columns may have the same name, or names that aren't UTF-8" with scenarios {
+  names = each(copy "gate,gate".bytes, [0xd0, ',', 0xc1])
+  with_tool(() => {
+    expect run_command("-", input: concat([names, ",departure,passengers\nA,B,09:00,400\n"]))
+      == run_command("flights.csv")
+  })
+}
+
 test "a day with too many passengers is refused, and not cut short" with scenarios {
   with_tool(() => {
     expect run_command("-", input: "departure,passengers\n06:00,2147483647\n07:00,1\n")
