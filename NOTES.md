@@ -38,6 +38,7 @@ SPEC.md is a short brief, so these were decided without the owner.
   lanes, then the percentage.
 - An exact tie meets the target in both tables, to nine decimal places. Printed percentages are
   rounded down.
-- Columns other than `departure` and `passengers` are ignored, and a repeated row is another flight.
+- A schedule needs exactly one `departure` column and one `passengers` column. Others are ignored,
+  whatever they're called. A repeated row is another flight.
 - A day's passengers, the lanes and the rate have to fit in the old module's 32-bit int, and each
   staff option in 16 bits. The rate is at least 4, which is one passenger a period.

@@ -27,5 +27,23 @@ pub fn Schedule.new(take flights: List<Flight>) -> Schedule {
 }
 
 pub fn Schedule.parse(text: Str) -> Schedule {
-  Schedule(csv.decode<Flight>(text, ',', csv.RecordOptions { trim_cells: true }))
+  check_header(text)
+  options = csv.Options {
+    header_rules: csv.HeaderRules { duplicate_names: :first },
+    max_row_bytes: text.size,
+  }
+
+  Schedule(csv.decode_with<Flight>(text, options, records: csv.RecordOptions { trim_cells: true }))
+}
+
+// Ignored columns may share a name. One that's read may not, since either could be meant.
+fn check_header(text: Str) {
+  var header = csv.reader(text, ',')
+  if not header.next() { return }
+
+  for column in csv.column_names<Flight>() {
+    if header.row.count(name => name.trim() == column) > 1 {
+      fail csv.ParseError { line: header.line, kind: :duplicate_column }
+    }
+  }
 }
