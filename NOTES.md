@@ -3,15 +3,32 @@
 ## Open questions
 SPEC.md is a short brief, so these were decided without the owner.
 
+- **Will the target's wait ever be over 15 minutes?** If so, the model needs changing, because it
+  can show late passengers as on time. It assumes that a period's lanes stay open for the whole wait,
+  but the next period is judged alone and may close them. With
+  `sample/morning.csv --lanes 20 --wait 30m`, 08:15 shows 100.0%, yet the lanes fall from 15 to 9 to
+  6, and its 150 arrivals all wait over 35 minutes. One remedy is to keep lanes open for earlier
+  arrivals, so that a count is no longer the smallest for its own period. Another is to make each
+  period clear its carried queue, which would mark some periods whose lanes could meet the target.
 - **What are the airport's real figures?** The show-up curve, and the defaults for lanes, screening
   rate, target and staff, are plausible guesses. All but the curve are options.
 - **How wide were the old factorials?** They're taken to be 32 bits, so that they fail at the size
   of a real checkpoint: they're wrong from 13 lanes, and zero from 34.
 - **Whose wait does the target judge when a queue is carried in?** That of a passenger who arrives
-  as the period starts, behind the whole queue. That is the period's worst case, so it errs toward
-  more lanes.
+  as the period starts, behind the whole queue. That is the period's worst case, so with a wait of
+  up to 15 minutes it errs toward more lanes. It applies even if nobody arrives, and with
+  `--wait 0s` any carried queue opens every lane and marks the period. An average over the period's
+  arrivals would open fewer.
 - **Is a short burst above the lanes' rate over capacity?** It's taken to be, even if the queue that
-  it leaves is short, since the Erlang formula has no answer for a queue that grows.
+  it leaves is short, since the Erlang formula has no answer for a queue that grows. By default,
+  1,351 arrivals are marked, though just one is left waiting.
+- **Should the report warn of missed flights?** It doesn't. With `--lanes 2 --rate 60`, 72 of the 400
+  passengers for a 09:00 flight are screened after it has gone, and count as served.
+- **Is one decimal place enough?** Percentages are rounded down to it, so with `--target 99.95` a
+  period that meets the target can show 99.9%. They could have as many places as the target.
+- **Is a difference in rounding a numerical failure?** It's counted as one, though nothing has
+  overflowed. That takes a percentage half a unit in the ninth place below the target, as when three
+  passengers arrive with `--rate 16384 --wait 0s --target 99.926757813`.
 
 ## Rules that must always hold
 1. Every passenger on a flight arrives at the checkpoint once, and both tables use the same arrivals.

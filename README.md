@@ -11,9 +11,9 @@ between paired lanes.
 That prints [sample/morning.txt](sample/morning.txt). Building needs a C compiler, and the program
 needs the folder main.foreign beside it.
 
-The input is CSV with the columns `departure` (HH:MM) and `passengers`, or `-` for standard input.
-`--help` lists the options for lanes, screening rate, target and staff. In this example, overflow
-leaves the old table a lane short at 07:15:
+The input is CSV with the columns `departure` (HH:MM, and any seconds are ignored) and `passengers`,
+or `-` for standard input. `--help` lists the options for lanes, screening rate, target and staff.
+In this example, overflow leaves the old table a lane short at 07:15:
 
     printf 'departure,passengers\n09:00,6700\n' | tmp/main -
 
@@ -31,6 +31,10 @@ OLD and NEW are the staffing tables. CHANGES and TOTALS go from one to the other
 
 Under "on time", `NaN` is an overflow. `-` means that the lanes can't keep ahead of the arrivals, or
 can't clear the carried queue within the target's wait.
+
+**With a `--wait` over 15 minutes, "on time" can be far too high while a queue drains.** It assumes
+that the period's lanes stay open for the whole wait, but later periods may close them. NOTES.md has
+an example.
 
 ## The model
 A period has c lanes that each screen μ passengers an hour, λ arrivals an hour, and Q passengers
@@ -51,8 +55,10 @@ Q/(cμ) > T. The period serves up to cμ/4 whole passengers, and the rest are ca
 - No smaller lane count meets the target in the model. The recommended count meets it, or else is
   every available lane, and just then is the period marked over capacity. The percentage on time is
   the model's for that count.
-- In a period that isn't marked, the queue never grows, and the lanes are fast enough to clear the
-  carried queue within the target's wait, to a millisecond. An empty period opens no lanes.
+- In a period that isn't marked, the queue never grows. Its lanes, if they stayed open, would clear
+  the carried queue within the target's wait, to a millisecond. If that wait is under 15 minutes,
+  everyone who was carried in is served in the period.
+- An empty period opens no lanes.
 - Each pair of lanes, and any odd lane, has its full staff, and sharing never takes more.
 - B and C stay between 0 and 1. The search for a lane count always ends, and nothing can crash it
   but the check on its percentage, below.
@@ -70,8 +76,9 @@ Q/(cμ) > T. The period serves up to cμ/4 whole passengers, and the rest are ca
   capacity. That never happens when nobody was carried in.
 
 **Where the proofs stop.** "The model" in a claim is the code's own formula, so a slip in it could
-leave the claims true. The proofs start from the arrivals and the settings, and end before the
-report is laid out. They say nothing about what the C module works out.
+leave the claims true, even one that marked every period with passengers. The proofs start from the
+arrivals and the settings, and end before the report is laid out. They say nothing about what the C
+module works out.
 
 **Checked on every run,** which stops with exit code 101 if one fails:
 - The C module's arrivals add up to the schedule's passengers.
