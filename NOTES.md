@@ -1,8 +1,6 @@
 # Notes
 
 ## Open questions
-SPEC.md is a short brief, so these were decided without the owner.
-
 - **Will the target's wait ever be over 15 minutes?** If so, the model needs changing, because it
   can show late passengers as on time. It assumes that a period's lanes stay open for the whole wait,
   but the next period is judged alone and may close them. With
@@ -10,25 +8,6 @@ SPEC.md is a short brief, so these were decided without the owner.
   6, and its 150 arrivals all wait over 35 minutes. One remedy is to keep lanes open for earlier
   arrivals, so that a count is no longer the smallest for its own period. Another is to make each
   period clear its carried queue, which would mark some periods whose lanes could meet the target.
-- **What are the airport's real figures?** The show-up curve, and the defaults for lanes, screening
-  rate, target and staff, are plausible guesses. All but the curve are options.
-- **How wide were the old factorials?** They're taken to be 32 bits, so that they fail at the size
-  of a real checkpoint: they're wrong from 13 lanes, and zero from 34.
-- **Whose wait does the target judge when a queue is carried in?** That of a passenger who arrives
-  as the period starts, behind the whole queue. That is the period's worst case, so with a wait of
-  up to 15 minutes it errs toward more lanes. It applies even if nobody arrives, and with
-  `--wait 0s` any carried queue opens every lane and marks the period. An average over the period's
-  arrivals would open fewer.
-- **Is a short burst above the lanes' rate over capacity?** It's taken to be, even if the queue that
-  it leaves is short, since the Erlang formula has no answer for a queue that grows. By default,
-  1,351 arrivals are marked, though just one is left waiting.
-- **Should the report warn of missed flights?** It doesn't. With `--lanes 2 --rate 60`, 72 of the 400
-  passengers for a 09:00 flight are screened after it has gone, and count as served.
-- **Is one decimal place enough?** Percentages are rounded down to it, so with `--target 99.95` a
-  period that meets the target can show 99.9%. They could have as many places as the target.
-- **Is a difference in rounding a numerical failure?** It's counted as one, though nothing has
-  overflowed. That takes a percentage half a unit in the ninth place below the target, as when three
-  passengers arrive with `--rate 16384 --wait 0s --target 99.926757813`.
 
 ## Rules that must always hold
 1. Every passenger on a flight arrives at the checkpoint once, and both tables use the same arrivals.
@@ -42,10 +21,19 @@ SPEC.md is a short brief, so these were decided without the owner.
 7. The new formula gives a real probability however many lanes there are.
 
 ## Other rules
+- The show-up curve in legacy/ and the defaults that `--help` lists are the figures to use. All but
+  the curve are options.
+- The old factorials are 32 bits wide, so they're wrong from 13 lanes, and zero from 34.
 - Passengers show up in the ten periods that start three hours before their flight's quarter hour.
 - The day runs from 21:00 on the evening before (`21:00-1d`), with no queue, to midnight. Anyone left
-  then is reported as still waiting. Nobody leaves the queue, even after their flight has gone.
+  then is reported as still waiting.
+- Nobody leaves the queue. Passengers screened after their flight has gone count as served, with no
+  warning.
 - The tables run from the first period with passengers to the last. An empty period needs no lanes.
+- The wait that's judged is that of a passenger who arrives as the period starts, behind the whole
+  carried queue, even if nobody arrives. So with `--wait 0s`, any carried queue opens every lane and
+  marks the period.
+- A short burst above the lanes' rate is over capacity, even if it leaves one person waiting.
 - Each period is judged alone, so a carried queue that's short enough to meet the target may take
   several periods to clear.
 - The old table gives every lane its own copy of the staff that a pair could share.
@@ -53,8 +41,10 @@ SPEC.md is a short brief, so these were decided without the owner.
   its lanes, in its over-capacity mark, or by a tenth of a point on time. An overflow that changes
   none of these isn't reported. Only the worst is named: a wrong mark, then not a number, then the
   lanes, then the percentage.
-- An exact tie meets the target in both tables, to nine decimal places. Printed percentages are
-  rounded down.
+- An exact tie meets the target in both tables, to nine decimal places. A difference in rounding
+  there can count as a numerical failure, though nothing has overflowed.
+- Printed percentages have one decimal place, rounded down, so with `--target 99.95` a period that
+  meets the target can show 99.9%.
 - A schedule needs exactly one `departure` column and one `passengers` column. Others are ignored,
   whatever they're called. A repeated row is another flight.
 - A day's passengers, the lanes and the rate have to fit in the old module's 32-bit int, and each
