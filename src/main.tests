@@ -153,6 +153,72 @@ test "the README's example prints the sample report" with scenarios {
   })
 }
 
+test "with a long wait, lanes stay open until the queue has gone" with scenarios {
+  with_tool(() => {
+    output = run_command("- --lanes 20 --wait 30m", input: morning_flights).stdout
+    expect rows_for("08:15", output) == [
+      "08:15 150 5 30 100.0%",
+      "08:15 1055 150 750 455 20 100 - OVER CAPACITY",
+      "08:15 5 0 +15 20 30 100 backlog: 1055 carried in, over capacity",
+    ]
+
+    expect rows_for("08:30", output)[1..]
+      == ["08:30 455 107 562 0 15 76 100.0%", "08:30 3 0 +12 15 18 76 backlog: 455 carried in"]
+    expect rows_for("09:30", output)[1] == "09:30 0 5 5 0 1 6 100.0%"
+    expect rows_for("09:45", output).is_empty()
+    expect rows_for("staff", output) == ["staff 1380 0 +426 -294 1512"]
+  })
+}
+
+test "with the default wait, lanes stay open until the queue has gone" with scenarios {
+  with_tool(() => {
+    output = run_command("-", input: morning_flights).stdout
+    expect rows_for("06:30", output) == [
+      "06:30 1334 36 216 NaN",
+      "06:30 177 1334 1350 161 36 180 - OVER CAPACITY",
+      "06:30 36 0 0 36 216 180 numerical: not a number; backlog: 177 carried in, over capacity",
+    ]
+
+    expect rows_for("06:45", output)[1..]
+      == ["06:45 161 1057 1218 0 33 166 100.0%", "06:45 29 0 +4 33 174 166 backlog: 161 carried in"]
+    expect rows_for("07:00", output)[1] == "07:00 0 739 739 0 20 100 97.6%"
+    expect rows_for("staff", output) == ["staff 1842 0 +24 -304 1562"]
+  })
+}
+
+test "serving exactly everyone meets the target, and leaving one doesn't" with scenarios {
+  with_tool(() => {
+    command = "- --lanes 3 --wait 20m"
+    enough = run_command(command, input: "departure,passengers\n09:00,634\n").stdout
+    expect rows_for("07:30", enough)[1..]
+      == ["07:30 11 101 112 0 3 16 99.9%", "07:30 3 0 0 3 18 16"]
+
+    one_over = run_command(command, input: "departure,passengers\n09:00,636\n").stdout
+    expect rows_for("07:30", one_over)[1..] == [
+      "07:30 11 102 112 1 3 16 - OVER CAPACITY",
+      "07:30 3 0 0 3 18 16 backlog: 11 carried in, over capacity",
+    ]
+
+    expect rows_for("07:45", one_over)[1] == "07:45 1 63 64 0 2 10 99.9%"
+  })
+}
+
+test "a shrinking queue keeps every lane open, even after the last arrival" with scenarios {
+  with_tool(() => {
+    output =
+      run_command("- --lanes 3 --wait 1h", input: "departure,passengers\n09:00,1100\n").stdout
+    expect rows_for("07:45", output)[1] == "07:45 289 110 112 287 3 16 - OVER CAPACITY"
+    expect rows_for("08:30", output)[1] == "08:30 140 0 112 28 3 16 - OVER CAPACITY"
+    expect rows_for("08:45", output)[1] == "08:45 28 0 28 0 1 6 100.0%"
+    expect rows_for("09:00", output).is_empty()
+    expect rows_for("Periods", output) == [
+      "Periods with a numerical failure: 0",
+      "Periods changed by backlog: 5",
+      "Periods over capacity: 4 old, 8 new",
+    ]
+  })
+}
+
 // Returns one column of the table that has this title.
 fn column(output: Str, title: Str, position: Int) -> List<Int> {
   section = output.split_text("\n\n").first_where(text => text.starts_with(title))
