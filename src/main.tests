@@ -219,12 +219,15 @@ test "a shrinking queue keeps every lane open, even after the last arrival" with
   })
 }
 
-// Returns one column of the table that has this title.
-fn column(output: Str, title: Str, position: Int) -> List<Int> {
+// Returns the words in each row of the table that has this title.
+fn table_rows(output: Str, title: Str) -> List<List<Str>> {
   section = output.split_text("\n\n").first_where(text => text.starts_with(title))
     else panic("no such table")
-  section.lines()[2..]
-    .map(line => line.words().list()[position].to_int() else panic("not a number"))
+  section.lines()[2..].map(line => line.words().list())
+}
+
+fn column(output: Str, title: Str, position: Int) -> List<Int> {
+  table_rows(output, title).map(row => row[position].to_int() else panic("not a number"))
 }
 
 test "the printed tables add up, and agree with each other" (
@@ -248,5 +251,22 @@ test "the printed tables add up, and agree with each other" (
     expect column(output, "CHANGES", 4) == column(output, "NEW", 5)
     expect column(output, "TOTALS", 1) == [2, 3].map(at => column(output, "OLD", at).sum())
     expect column(output, "TOTALS", 5) == [5, 6].map(at => column(output, "NEW", at).sum())
+  })
+}
+
+test "a printed row that leaves a queue has every lane, no percentage and the mark" (
+  flights: List<(time.TimeOfDay, u16)>,
+  lanes: u8,
+  minutes: u8,
+) with scenarios {
+  var input = "departure,passengers\n12:00,1\n"
+  for (departure, passengers) in flights { input.add("{departure},{passengers}\n") }
+  with_tool(() => {
+    output = run_command("- --lanes {lanes} --wait {minutes}m", input: input).stdout
+    for row in table_rows(output, "NEW") {
+      if row[4] != "0" {
+        expect row[5] == "{lanes}" and row[7..] == ["-", "OVER", "CAPACITY"]
+      }
+    }
   })
 }

@@ -43,6 +43,7 @@ type WholeTarget = Int where 1 <= it <= 99
 // The README's formula, with the textbook's factorials. Doubles hold those for so few lanes.
 fn textbook_percent(lanes: Int, rate: Int, minutes: Int, carried_in: Int, arrivals: Int) -> F64 {
   if carried_in + arrivals == 0 { return 100.0 }
+  if lanes * rate < 4 * (carried_in + arrivals) { return 0.0 }
   if lanes * rate <= 4 * arrivals or carried_in * 60 > minutes * lanes * rate { return 0.0 }
 
   a = F64(4 * arrivals) / F64(rate)

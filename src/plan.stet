@@ -20,6 +20,16 @@ pub fn plan_day(checkpoint: Checkpoint, arrivals: [Passengers]) -> List<Step> {
       and model.is_right(step.choice, checkpoint, step.demand)
   }
 
+  // Whatever the wait, nobody is left waiting unless every lane is open, the period is marked, and
+  // nobody in it is counted as on time.
+  claim every step in result {
+    if step.waiting > 0 {
+      step.choice.lanes == checkpoint.lanes
+        and step.choice.is_over_capacity
+        and step.choice.on_time == 0
+    }
+  }
+
   // The queue never grows without a warning.
   claim every step in result {
     if step.waiting > step.demand.carried_in { step.choice.is_over_capacity }
