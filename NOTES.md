@@ -1,20 +1,11 @@
 # Notes
 
-## Open questions
-- **Will the target's wait ever be over 15 minutes?** If so, the model needs changing, because it
-  can show late passengers as on time. It assumes that a period's lanes stay open for the whole wait,
-  but the next period is judged alone and may close them. With
-  `sample/morning.csv --lanes 20 --wait 30m`, 08:15 shows 100.0%, yet the lanes fall from 15 to 9 to
-  6, and its 150 arrivals all wait over 35 minutes. One remedy is to keep lanes open for earlier
-  arrivals, so that a count is no longer the smallest for its own period. Another is to make each
-  period clear its carried queue, which would mark some periods whose lanes could meet the target.
-
 ## Rules that must always hold
 1. Every passenger on a flight arrives at the checkpoint once, and both tables use the same arrivals.
 2. Passengers arriving always equal those served plus those still waiting.
 3. The recommended lane count is the smallest that meets the target in the model for that period.
-4. A period is marked over capacity exactly when all available lanes fall short. The queue never
-   grows in a period that isn't marked.
+4. A period is marked over capacity exactly when all available lanes fall short. Nobody is left
+   waiting at the end of a period unless every lane is open and the period is marked.
 5. Every open lane is fully staffed, and sharing never takes more staff than not sharing.
 6. Every difference between the tables is put down to its cause. Backlog is never blamed when nobody
    was carried in, and never changes what counts as a numerical failure.
@@ -34,8 +25,6 @@
   carried queue, even if nobody arrives. So with `--wait 0s`, any carried queue opens every lane and
   marks the period.
 - A short burst above the lanes' rate is over capacity, even if it leaves one person waiting.
-- Each period is judged alone, so a carried queue that's short enough to meet the target may take
-  several periods to clear.
 - The old table gives every lane its own copy of the staff that a pair could share.
 - A numerical failure is an old answer that isn't a number, or that differs from the recurrence's in
   its lanes, in its over-capacity mark, or by a tenth of a point on time. An overflow that changes

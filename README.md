@@ -29,12 +29,11 @@ OLD and NEW are the staffing tables. CHANGES and TOTALS go from one to the other
 | backlog | Then carrying the queue forward |
 | pairing | Then sharing staff between paired lanes |
 
-Under "on time", `NaN` is an overflow. `-` means that the lanes can't keep ahead of the arrivals, or
-can't clear the carried queue within the target's wait.
+Under "on time", `NaN` is an overflow. `-` means that the lanes can't keep ahead of the arrivals,
+can't clear the carried queue within the target's wait, or leave anyone waiting when the period ends.
 
-**With a `--wait` over 15 minutes, "on time" can be far too high while a queue drains.** It assumes
-that the period's lanes stay open for the whole wait, but later periods may close them. NOTES.md has
-an example.
+**Real waits just after a long overload can be worse than shown,** because the carried queue is
+worked out from average rates.
 
 ## The model
 A period has c lanes that each screen μ passengers an hour, λ arrivals an hour, and Q passengers
@@ -45,8 +44,10 @@ carried in. With a = λ/μ and a target wait of T:
     on time = 1 - C·exp(-(cμ - λ)·(T - Q/(cμ)))
 
 With Q = 0 this is the usual Erlang C formula. Otherwise it's an approximation, in which the carried
-queue uses up part of the allowed wait. If anyone is there, the target is missed when cμ ≤ λ or
-Q/(cμ) > T. The period serves up to cμ/4 whole passengers, and the rest are carried on.
+queue uses up part of the allowed wait. The period serves up to cμ/4 whole passengers, and the rest
+are carried on. If anyone is there, the target is missed when cμ ≤ λ, when Q/(cμ) > T, or when anyone
+would be carried on. Serving exactly everyone is enough. Lanes and marks that are needed only to
+serve the carried queue are put down to backlog.
 
 ## How it's checked
 **Proved** of the new plan, whenever it returns:
@@ -55,9 +56,10 @@ Q/(cμ) > T. The period serves up to cμ/4 whole passengers, and the rest are ca
 - No smaller lane count meets the target in the model. The recommended count meets it, or else is
   every available lane, and just then is the period marked over capacity. The percentage on time is
   the model's for that count.
-- In a period that isn't marked, the queue never grows. Its lanes, if they stayed open, would clear
-  the carried queue within the target's wait, to a millisecond. If that wait is under 15 minutes,
-  everyone who was carried in is served in the period.
+- Whatever the wait, nobody is left waiting at the end of a period unless every lane is open, the
+  period is marked over capacity, and nobody in it is counted as on time.
+- In a period that isn't marked, the lanes clear the carried queue within the target's wait, to a
+  millisecond.
 - An empty period opens no lanes.
 - Each pair of lanes, and any odd lane, has its full staff, and sharing never takes more.
 - B and C stay between 0 and 1. The search for a lane count always ends, and nothing can crash it

@@ -44,11 +44,11 @@ period  carried in  arrive  served  waiting  lanes  staff  on time
 05:45            0    1170    1170        0     32    160    99.7%
 06:00            0    1397    1350       47     36    180        -  OVER CAPACITY
 06:15           47    1480    1350      177     36    180        -  OVER CAPACITY
-06:30          177    1334    1350      161     36    180    69.5%  OVER CAPACITY
-06:45          161    1057    1125       93     30    150    98.6%
-07:00           93     739     787       45     21    106    98.6%
-07:15           45     491     525       11     14     70    98.4%
-07:30           11     330     341        0     10     50    99.9%
+06:30          177    1334    1350      161     36    180        -  OVER CAPACITY
+06:45          161    1057    1218        0     33    166    99.9%
+07:00            0     739     739        0     21    106    99.9%
+07:15            0     491     491        0     14     70    99.9%
+07:30            0     330     330        0     10     50    99.9%
 07:45            0     244     244        0      7     36    98.0%
 08:00            0     194     194        0      6     30    99.8%
 08:15            0     150     150        0      5     26    99.9%
@@ -73,7 +73,7 @@ period  old lanes  numerical  backlog  new lanes  old staff  new staff
 06:00          36          0        0         36        216        180
 06:15          36          0        0         36        216        180
 06:30          36          0        0         36        216        180  numerical: not a number; backlog: 177 carried in, over capacity
-06:45          29          0       +1         30        174        150  backlog: 161 carried in
+06:45          29          0       +4         33        174        166  backlog: 161 carried in
 07:00          21          0        0         21        126        106
 07:15          14          0        0         14         84         70
 07:30          10          0        0         10         60         50
@@ -88,8 +88,8 @@ period  old lanes  numerical  backlog  new lanes  old staff  new staff
 
 TOTALS: in quarter hours worked
 of      old  numerical  backlog  pairing   new
-lanes   312          0       +1        0   313
-staff  1872          0       +6     -302  1576
+lanes   312          0       +4        0   316
+staff  1872          0      +24     -304  1592
 
 Passengers: 11071 arrived = 11071 served + 0 still waiting
 Periods with a numerical failure: 1

@@ -21,8 +21,8 @@ test "a percentage is wrong from a tenth of a point away, on either side" {
 }
 
 test "one period can differ for all three reasons" {
-  // The old module stops at 34 lanes where 35 are needed, and a queue of 450 makes that 38.
-  expect last_difference(Checkpoint { lanes: 40 }, [1950, 1274]) == Difference {
+  // The old module stops at 34 lanes where 35 are needed, and a queue of 150 makes that 38.
+  expect last_difference(Checkpoint { lanes: 40 }, [1650, 1274]) == Difference {
     fault: :not_a_number,
     is_over_capacity_by_backlog: false,
     lanes: Changes { numerical: 1, backlog: 3 },

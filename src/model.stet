@@ -14,8 +14,9 @@ pub fn recommend(checkpoint: Checkpoint, demand: Demand) -> Recommendation {
   claim terminates
   claim never panics except [to_percent]
 
-  // Unless a period is marked, its lanes can screen everyone who arrives in it.
-  claim result.is_over_capacity or capacity(checkpoint, result.lanes) >= demand.arrivals
+  // Unless a period is marked, its lanes can screen everyone who is there in it.
+  claim result.is_over_capacity
+    or capacity(checkpoint, result.lanes) >= demand.carried_in + demand.arrivals
 
   // They also clear the carried queue within the target's wait, give or take a millisecond.
   claim result.is_over_capacity
@@ -81,7 +82,11 @@ fn on_time_given(
   lanes: Lanes,
   blocking: erlang.Probability,
 ) -> OnTime {
-  if demand.carried_in == 0 and demand.arrivals == 0 { return 100 }
+  present = demand.carried_in + demand.arrivals
+  if present == 0 { return 100 }
+
+  // Anyone left over would depend on the next period's lanes, which the formula knows nothing of.
+  if capacity(checkpoint, lanes) < present { return 0 }
 
   screened_per_hour = lanes * checkpoint.rate
   spare_per_hour = screened_per_hour - demand.arrivals * day.periods_per_hour

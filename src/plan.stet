@@ -30,19 +30,6 @@ pub fn plan_day(checkpoint: Checkpoint, arrivals: [Passengers]) -> List<Step> {
     }
   }
 
-  // The queue never grows without a warning.
-  claim every step in result {
-    if step.waiting > step.demand.carried_in { step.choice.is_over_capacity }
-  }
-
-  // Nobody is carried through a whole period without a warning, if that's longer than the target's
-  // wait. With a longer wait, the model counts on lanes that the next period may close (NOTES.md).
-  claim every step in result {
-    if checkpoint.wait <= 15m - 1ms and step.served < step.demand.carried_in {
-      step.choice.is_over_capacity
-    }
-  }
-
   // Lanes don't work faster than their hourly rate, or leave anyone whom they had time for.
   claim every step in result {
     4 * step.served <= step.choice.lanes * checkpoint.rate
