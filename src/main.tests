@@ -69,6 +69,35 @@ test "other columns may have the same name, or names that aren't UTF-8" with sce
   })
 }
 
+test "a schedule may be written as a spreadsheet saves it" with scenarios {
+  saved = "Flight,Departure,PASSENGERS\r\nAB1,6:05,180\r\nAB2,6:44:59,120\r\n"
+  with_tool(() => {
+    retyped = run_command("-", input: "departure,passengers\n06:05,180\n06:44,120\n").stdout
+    expect run_command("-", input: saved) == CommandResult { stdout: retyped }
+    expect rows_for("03:00", retyped)[0] == "03:00 4 1 6 99.9%"
+  })
+}
+
+test "a heading that's repeated in other capitals is refused" with scenarios {
+  with_tool(() => {
+    expect run_command("-", input: "departure,passengers,Passengers\n06:05,180,20\n")
+      == CommandResult {
+        exit_code: 1,
+        stderr: "lanes: two columns have the same name, on line 1\n",
+      }
+  })
+}
+
+test "a time on the 12-hour clock is refused with its line" with scenarios {
+  with_tool(() => {
+    expect run_command("-", input: "departure,passengers\n6:05,180\n6:05 PM,120\n")
+      == CommandResult {
+        exit_code: 1,
+        stderr: "lanes: departure: must be a time of day, such as 09:30, on line 3\n",
+      }
+  })
+}
+
 test "a day with too many passengers is refused, and not cut short" with scenarios {
   with_tool(() => {
     expect run_command("-", input: "departure,passengers\n06:00,2147483647\n07:00,1\n")
