@@ -34,7 +34,8 @@
   there can count as a numerical failure, though nothing has overflowed.
 - Printed percentages have one decimal place, rounded down, so with `--target 99.95` a period that
   meets the target can show 99.9%.
-- A schedule needs exactly one `departure` column and one `passengers` column. Others are ignored,
-  whatever they're called. A repeated row is another flight.
+- A schedule needs exactly one `departure` column and one `passengers` column, so `passengers`
+  beside `Passengers` is refused. Others are ignored, whatever they're called. A repeated row is
+  another flight.
 - A day's passengers, the lanes and the rate have to fit in the old module's 32-bit int, and each
   staff option in 16 bits. The rate is at least 4, which is one passenger a period.

@@ -11,8 +11,9 @@ between paired lanes.
 That prints [sample/morning.txt](sample/morning.txt). Building needs a C compiler, and the program
 needs the folder main.foreign beside it.
 
-The input is CSV with the columns `departure` (HH:MM, and any seconds are ignored) and `passengers`,
-or `-` for standard input. `--help` lists the options for lanes, screening rate, target and staff.
+The input is CSV with the columns `departure` and `passengers`, or `-` for standard input. The two
+headings may have any mix of capitals. A departure is H:MM or HH:MM on the 24-hour clock, and any
+seconds are ignored. `--help` lists the options for lanes, screening rate, target and staff.
 In this example, overflow leaves the old table a lane short at 07:15:
 
     printf 'departure,passengers\n09:00,6700\n' | tmp/main -
