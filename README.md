@@ -14,6 +14,7 @@ needs the folder main.foreign beside it.
 The input is CSV with the columns `departure` and `passengers`, or `-` for standard input. The two
 headings may have any mix of capitals. A departure is H:MM or HH:MM on the 24-hour clock, and any
 seconds are ignored. `--help` lists the options for lanes, screening rate, target and staff.
+
 In this example, overflow leaves the old table a lane short at 07:15:
 
     printf 'departure,passengers\n09:00,6700\n' | tmp/main -
@@ -31,7 +32,7 @@ OLD and NEW are the staffing tables. CHANGES and TOTALS go from one to the other
 | pairing | Then sharing staff between paired lanes |
 
 Under "on time", `NaN` is an overflow. `-` means that the lanes can't keep ahead of the arrivals,
-can't clear the carried queue within the target's wait, or leave anyone waiting when the period ends.
+can't clear the carried queue within the target's wait, or leave anyone waiting at the period's end.
 
 **Real waits just after a long overload can be worse than shown,** because the carried queue is
 worked out from average rates.
@@ -46,9 +47,9 @@ carried in. With a = λ/μ and a target wait of T:
 
 With Q = 0 this is the usual Erlang C formula. Otherwise it's an approximation, in which the carried
 queue uses up part of the allowed wait. The period serves up to cμ/4 whole passengers, and the rest
-are carried on. If anyone is there, the target is missed when cμ ≤ λ, when Q/(cμ) > T, or when anyone
-would be carried on. Serving exactly everyone is enough. Lanes and marks that are needed only to
-serve the carried queue are put down to backlog.
+are carried on. If anyone is there, the target is missed when cμ ≤ λ, when Q/(cμ) > T, or when
+anyone would be carried on. Serving exactly everyone is enough. The lanes and marks that the carried
+queue adds are put down to backlog.
 
 ## How it's checked
 **Proved** of the new plan, whenever it returns:
