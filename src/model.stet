@@ -82,6 +82,11 @@ fn on_time_given(
   lanes: Lanes,
   blocking: erlang.Probability,
 ) -> OnTime {
+  // Stating this here keeps the proof of `recommend` short.
+  claim result == 0
+    or demand.carried_in * 1h.micros()
+      <= lanes * checkpoint.rate * (checkpoint.wait.micros() + 1000)
+
   present = demand.carried_in + demand.arrivals
   if present == 0 { return 100 }
 
