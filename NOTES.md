@@ -1,15 +1,24 @@
 # Notes
 
+## Open questions
+- Should a CALL IN shift of more than 2147483647 staff be printed as several rows? A run gets one
+  shift, but a roster's row can't hold that many. It's printed as one, with the true figure, so it
+  has to be split to go in a roster. It takes over 20,000 open lanes.
+
 ## Rules that must always hold
-1. Every passenger on a flight arrives at the checkpoint once, and both tables use the same arrivals.
+1. Every passenger on a flight arrives at the checkpoint once, and every table uses the same arrivals.
 2. Passengers arriving always equal those served plus those still waiting.
 3. The recommended lane count is the smallest that meets the target in the model for that period.
 4. A period is marked over capacity exactly when all available lanes fall short. Nobody is left
-   waiting at the end of a period unless every lane is open and the period is marked.
+   waiting at the end of a period unless every available lane is open and the period is marked.
 5. Every open lane is fully staffed, and sharing never takes more staff than not sharing.
 6. Every difference between the tables is put down to its cause. Backlog is never blamed when nobody
    was carried in, and never changes what counts as a numerical failure.
 7. The new formula gives a real probability however many lanes there are.
+8. Rules 2 to 5 hold under a roster too. Its open lanes never need more staff than are on duty, and
+   nobody is left waiting while those staff could open another of the checkpoint's lanes.
+9. Adding the CALL IN shifts to the roster gives exactly the NEW table's lanes and queues, with no
+   period short of staff.
 
 ## Other rules
 - The show-up curve in legacy/ and the defaults that `--help` lists are the figures to use. All but
@@ -39,3 +48,12 @@
   another flight.
 - A day's passengers, the lanes and the rate have to fit in the old module's 32-bit int, and each
   staff option in 16 bits. The rate is at least 4, which is one passenger a period.
+- A roster's seconds are dropped before anything else, so a shift from `06:00:45` covers the 06:00
+  period, and one that starts and ends in the same minute is refused.
+- An end of `24:00` may have seconds or `-1d`, like any other time. A start is never `24:00`, even on
+  the day before. CALL IN writes the midnight that starts the day as `00:00`.
+- Any part of a shift before `21:00-1d` counts for nothing.
+- A roster with no shifts still needs its headings.
+- The schedule is read and checked before the roster, so its fault is the one that's reported.
+- CALL IN goes by the NEW table's staff, and "short of staff" by the roster's own queue. So a period
+  can be short of staff and have no CALL IN shift, if an earlier shift would prevent its queue.
