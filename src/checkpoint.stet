@@ -41,7 +41,27 @@ pub fn Checkpoint.unpaired_staff(self, lanes: Lanes) -> Int {
   lanes * (Int(@lane_staff) + @pair_staff)
 }
 
+// Returns the most of the checkpoint's lanes that these staff can open, sharing between pairs.
+pub fn Checkpoint.lanes_staffed_by(self, staff: Int) -> Lanes {
+  require staff >= 0
+
+  // This also covers lanes that need no staff, so there's no division by zero below.
+  if staff >= @paired_staff(@lanes) { return @lanes }
+
+  per_pair = @paired_staff(2)
+  odd_lane = if staff % per_pair >= @paired_staff(1) { 1 } else { 0 }
+  2 * (staff / per_pair) + odd_lane
+}
+
 test "the second lane of a pair needs only its own staff" {
   expect [0, 1, 2, 3, 4].map(lanes => Checkpoint {}.paired_staff(lanes)) == [0, 6, 10, 16, 20]
   expect Checkpoint {}.unpaired_staff(4) == 24
+}
+
+test "staff open only the lanes that they can fill" {
+  expect [0, 5, 6, 9, 10, 15, 16, 179, 180, 999].map(staff => Checkpoint {}.lanes_staffed_by(staff))
+    == [0, 0, 1, 1, 2, 2, 3, 35, 36, 36]
+  expect Checkpoint { lane_staff: 0 }.lanes_staffed_by(3) == 2
+  expect Checkpoint { pair_staff: 0 }.lanes_staffed_by(13) == 3
+  expect Checkpoint { lane_staff: 0, pair_staff: 0 }.lanes_staffed_by(0) == 36
 }

@@ -1,5 +1,5 @@
 // The new plan for a day, in which each period inherits the queue that the last one left.
-import ./checkpoint { Checkpoint }
+import ./checkpoint { Checkpoint, Lanes }
 import ./model { Demand, Recommendation }
 import ./schedule { Passengers, max_count }
 
@@ -36,10 +36,21 @@ pub fn plan_day(checkpoint: Checkpoint, arrivals: [Passengers]) -> List<Step> {
       and (step.waiting == 0 or 4 * (step.served + 1) > step.choice.lanes * checkpoint.rate)
   }
 
+  plan_within(checkpoint, arrivals, List.filled(arrivals.size, checkpoint.lanes))
+}
+
+// Plans a day in which each period has its own number of lanes available.
+pub fn plan_within(
+  checkpoint: Checkpoint,
+  arrivals: [Passengers],
+  available: [Lanes],
+) -> List<Step> {
+  require arrivals.sum() <= max_count, available.size == arrivals.size
+
   var steps = List<Step>()
-  for count in arrivals {
-    carried_in = steps.last()?.waiting else 0
-    steps.push(plan_period(checkpoint, Demand { carried_in, arrivals: count }))
+  for at, count in arrivals {
+    demand = Demand { carried_in: steps.last()?.waiting else 0, arrivals: count }
+    steps.push(plan_period(Checkpoint { ..checkpoint, lanes: available[at] }, demand))
   }
 
   steps
