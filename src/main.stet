@@ -6,13 +6,16 @@ import io
 import system
 import ./checkpoint { Checkpoint }
 import ./comparison
+import ./coverage
 import ./legacy
 import ./report
+import ./roster
 import ./schedule { Schedule }
 
 // Compares the lanes and staff that the old and new queue formulas call for through a day.
 data Options {
   flights: cli.FileOrDash,  // CSV with the columns departure (HH:MM) and passengers
+  roster: cli.FileOrDash?,  // check these shifts: CSV with the columns start, end and staff
   checkpoint: Checkpoint,
 }
 
@@ -22,16 +25,29 @@ fn report_error(exit_code: u8, message: Str) -> u8 {
   io.report(exit_code, "lanes: {system.unquoted_line(message)}")
 }
 
+// The columns that are used hold only ASCII, so the encoding of the others doesn't matter.
+fn read_text(file: cli.FileOrDash) -> Text {
+  io.reader_or_stdin(file.path()).read_all().utf8_lossy()
+}
+
 fn main() -> u8 {
   options = cli.read<Options>("lanes") catch e { return cli.report(e) }
-  input = io.reader_or_stdin(options.flights.path()).read_all() catch e {
-    return report_error(2, "{e}")
+  if options.roster is some(file) and file.path() is none and options.flights.path() is none {
+    return report_error(2, "the flights and the roster can't both be standard input")
   }
 
-  // The columns that are used hold only ASCII, so the encoding of the others doesn't matter.
-  schedule = Schedule.parse(input.utf8_lossy()) catch e { return report_error(1, "{e}") }
-  periods = comparison.compare(options.checkpoint, legacy.arrivals(schedule))
-  io.with_stdout(add => add(report.render(options.checkpoint, periods))) catch e {
+  flights = read_text(options.flights) catch e { return report_error(2, "{e}") }
+  schedule = Schedule.parse(flights) catch e { return report_error(1, "{e}") }
+  arrivals = legacy.arrivals(schedule)
+  periods = comparison.compare(options.checkpoint, arrivals)
+  var output = report.render(options.checkpoint, periods)
+  if options.roster is some(file) {
+    text = read_text(file) catch e { return report_error(2, "roster: {e}") }
+    shifts = roster.parse(text) catch e { return report_error(1, "roster: {e}") }
+    output.add(report.render_roster(coverage.plan_roster(options.checkpoint, arrivals, shifts)))
+  }
+
+  io.with_stdout(add => add(output)) catch e {
     return report_error(3, "the output is incomplete: {e}")
   }
 

@@ -299,3 +299,65 @@ test "a printed row that leaves a queue has every lane, no percentage and the ma
     }
   })
 }
+
+// Returns what a roster adds, having checked that the usual report comes first.
+fn roster_parts(options: Str, flights: [u8], shifts: [u8]) -> Text {
+  scenarios.write_file("shifts.csv", shifts)
+  usual = run_command("- {options}", input: flights).stdout
+  outcome = run_command("- {options} --roster shifts.csv", input: flights)
+  expect outcome.exit_code == 0 and outcome.stderr == "" and outcome.stdout.starts_with("{usual}\n")
+  outcome.stdout[usual.size + 1..]
+}
+
+test "a roster's table runs until its own queue has gone" with scenarios {
+  with_tool(() => {
+    rows = table_rows(roster_parts("", one_flight, "start,end,staff\n10:00,12:00,999\n"), "ROSTER")
+    expect rows.size == 17
+    expect rows[0].join(" ") == "06:00 0 0 8 0 8 0 0 - OVER CAPACITY, short of staff"
+    expect rows[16].join(" ") == "10:00 999 400 0 400 0 32 160 100.0%"
+  })
+}
+
+test "with no passengers, a roster adds nothing" with scenarios {
+  with_tool(() => {
+    scenarios.write_file("none.csv", "departure,passengers\n")
+    expect run_command("none.csv --roster -", input: "start,end,staff\n06:00,14:00,20\n")
+      == CommandResult { stdout: "No passengers, so no lanes are needed.\n" }
+  })
+}
+
+test "a bad roster is refused with its line, even with no passengers" with scenarios {
+  with_tool(() => {
+    scenarios.write_file("shifts.csv", "start,end,staff\n06:00,14:00,20\n22:00,06:00,12\n")
+    expect run_command("- --roster shifts.csv", input: each(one_flight, "departure,passengers\n"))
+      == CommandResult {
+        exit_code: 1,
+        stderr: "lanes: roster: a shift must end after it starts, on line 3\n",
+      }
+  })
+}
+
+test "a damaged roster is read, or refused with a line" (position: u16, new_byte: u8?)
+    with scenarios {
+  var input = copy "Start,end,staff\n22:00-1d,24:00,12\n".bytes
+  index = Int(position) % input.size
+  if new_byte is some(byte) { input[index] = byte } else { input.truncate(index) }
+  with_tool(() => {
+    outcome = run_command("flights.csv --roster -", input: input)
+    expect outcome.exit_code == if outcome.stdout == "" { 1 } else { 0 }
+    expect outcome.exit_code == 0
+      or (outcome.stderr.starts_with("lanes: roster: ") and outcome.stderr.contains("line "))
+  })
+}
+
+test "a missing roster exits with 2, and so does standard input for both files" with scenarios {
+  with_tool(() => {
+    expect run_command("flights.csv --roster x")
+      == CommandResult { exit_code: 2, stderr: "lanes: roster: \"x\": no such file or folder\n" }
+    expect run_command("- --roster -", input: "departure,passengers\n09:00,180\n")
+      == CommandResult {
+        exit_code: 2,
+        stderr: "lanes: the flights and the roster can't both be standard input\n",
+      }
+  })
+}

@@ -2,10 +2,13 @@
 import unicode
 import ./checkpoint { Checkpoint, Percent }
 import ./comparison { Changes, Fault, Period }
+import ./coverage { RosterPeriod }
 import ./day
+import ./model { Demand }
 
 pub fn render(checkpoint: Checkpoint, whole_day: [Period]) -> Text {
-  periods = working_hours(whole_day) else return "No passengers, so no lanes are needed.\n"
+  periods = working_hours(whole_day, period => period.step.demand)
+    else return "No passengers, so no lanes are needed.\n"
   [
     heading(checkpoint),
     old_table(periods),
@@ -16,16 +19,20 @@ pub fn render(checkpoint: Checkpoint, whole_day: [Period]) -> Text {
   ].join("\n")
 }
 
+// Returns the parts that follow the report when there's a roster.
+pub fn render_roster(whole_day: [RosterPeriod]) -> Text {
+  periods = working_hours(whole_day, period => period.step.demand) else return ""
+  "\n" + roster_table(periods)
+}
+
 // Leaves out the periods before the first passenger and after the last.
-fn working_hours(periods: [Period]) -> [Period]? {
-  first = try periods.find_where(has_passengers)
-  last = try periods.find_last_where(has_passengers)
+fn working_hours<P>(periods: [P], demand: fn(P) -> Demand) -> [P]? {
+  first = try periods.find_where(period => has_passengers(demand(period)))
+  last = try periods.find_last_where(period => has_passengers(demand(period)))
   periods[first..=last]
 }
 
-fn has_passengers(period: Period) -> Bool {
-  period.step.demand.carried_in + period.step.demand.arrivals > 0
-}
+fn has_passengers(demand: Demand) -> Bool { demand.carried_in + demand.arrivals > 0 }
 
 fn heading(checkpoint: Checkpoint) -> Text {
   target = checkpoint.target.text().without_trailing_zeros()
@@ -153,6 +160,33 @@ fn summary(periods: [Period]) -> Text {
     Periods over capacity: {old_over} old, {new_over} new
 
     """
+}
+
+fn roster_table(periods: [RosterPeriod]) -> Text {
+  section(
+    "ROSTER: the new formula, with only the lanes that the staff on duty can open",
+    [
+      "period", "on duty", "carried in", "arrive", "served", "waiting", "lanes", "staff", "on time",
+      "",
+    ],
+    periods.map(period => [
+      day.start_time(period.index),
+      "{period.on_duty}",
+      "{period.step.demand.carried_in}",
+      "{period.step.demand.arrivals}",
+      "{period.step.served}",
+      "{period.step.waiting}",
+      "{period.step.choice.lanes}",
+      "{period.on_lanes}",
+      percent_text(period.step.choice.on_time),
+      roster_mark(period),
+    ]),
+  )
+}
+
+fn roster_mark(period: RosterPeriod) -> Text {
+  cause = if period.is_short_of_staff { ", short of staff" } else { "" }
+  capacity_mark(period.step.choice.is_over_capacity) + cause
 }
 
 // The first column labels the rows, one with no heading holds remarks, and the rest hold numbers.
