@@ -1,5 +1,6 @@
 // Checks a roster against the day, which it plans again with the lanes that the staff can open.
-import ./checkpoint { Checkpoint }
+import ./checkpoint { Checkpoint, HourlyRate }
+import ./day
 import ./plan { Step }
 import ./roster { Shift }
 import ./schedule { Passengers }
@@ -10,6 +11,7 @@ pub data RosterPeriod {
   step: Step,
   on_lanes: Int,
   is_short_of_staff: Bool,
+  minutes_to_clear: Int?,  // This is none if the queue never clears.
 }
 
 pub fn plan_roster(
@@ -26,5 +28,23 @@ pub fn plan_roster(
     step: steps[at],
     on_lanes: checkpoint.paired_staff(steps[at].choice.lanes),
     is_short_of_staff: steps[at].choice.is_over_capacity and available[at] < checkpoint.lanes,
+    minutes_to_clear: minutes_to_clear(steps[at].waiting, steps[at + 1..], checkpoint.rate),
   })
+}
+
+// Returns how long the later periods take to screen a queue, which goes ahead of their arrivals.
+// Returns none if some of it is left after the last.
+fn minutes_to_clear(waiting: Passengers, later: [Step], rate: HourlyRate) -> Int? {
+  if waiting == 0 { return 0 }
+
+  var left = waiting
+  for at, step in later {
+    if left <= step.served {
+      return at * day.minutes_per_period + (left * 60).ceil_div(step.choice.lanes * rate)
+    }
+
+    left -= step.served
+  }
+
+  none
 }

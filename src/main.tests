@@ -313,8 +313,8 @@ test "a roster's table runs until its own queue has gone" with scenarios {
   with_tool(() => {
     rows = table_rows(roster_parts("", one_flight, "start,end,staff\n10:00,12:00,999\n"), "ROSTER")
     expect rows.size == 17
-    expect rows[0].join(" ") == "06:00 0 0 8 0 8 0 0 - OVER CAPACITY, short of staff"
-    expect rows[16].join(" ") == "10:00 999 400 0 400 0 32 160 100.0%"
+    expect rows[0].join(" ") == "06:00 0 0 8 0 8 0 0 - 226m OVER CAPACITY, short of staff"
+    expect rows[16].join(" ") == "10:00 999 400 0 400 0 32 160 100.0% 0m"
   })
 }
 

@@ -167,7 +167,7 @@ fn roster_table(periods: [RosterPeriod]) -> Text {
     "ROSTER: the new formula, with only the lanes that the staff on duty can open",
     [
       "period", "on duty", "carried in", "arrive", "served", "waiting", "lanes", "staff", "on time",
-      "",
+      "clears in", "",
     ],
     periods.map(period => [
       day.start_time(period.index),
@@ -179,9 +179,14 @@ fn roster_table(periods: [RosterPeriod]) -> Text {
       "{period.step.choice.lanes}",
       "{period.on_lanes}",
       percent_text(period.step.choice.on_time),
+      clears_in(period),
       roster_mark(period),
     ]),
   )
+}
+
+fn clears_in(period: RosterPeriod) -> Text {
+  period.minutes_to_clear.map(minutes => "{minutes}m") else "never"
 }
 
 fn roster_mark(period: RosterPeriod) -> Text {
