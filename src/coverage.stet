@@ -48,3 +48,31 @@ fn minutes_to_clear(waiting: Passengers, later: [Step], rate: HourlyRate) -> Int
 
   none
 }
+
+// Returns the further shifts that would staff the plan that has no roster.
+pub fn call_in(checkpoint: Checkpoint, arrivals: [Passengers], shifts: [Shift]) -> List<Shift> {
+  steps = plan.plan_day(checkpoint, arrivals)
+  shifts_to_cover(List.filled_by(steps.size, at => {
+    checkpoint.paired_staff(steps[at].choice.lanes) - roster.on_duty(shifts, at)
+  }))
+}
+
+// Returns a shift for each unbroken run of periods with a shortfall, with the run's largest.
+fn shifts_to_cover(shortfalls: [Int]) -> List<Shift> {
+  require shortfalls.size <= day.period_count
+
+  var shifts = List<Shift>()
+  for at, shortfall in shortfalls {
+    if shortfall <= 0 { continue }
+
+    if at > 0 and shortfalls[at - 1] > 0 {
+      edit run = shifts[shifts.size - 1]
+      run.end = day.end_minute(at)
+      run.staff = max(run.staff, shortfall)
+    } else {
+      shifts.push(Shift { start: day.start_minute(at), end: day.end_minute(at), staff: shortfall })
+    }
+  }
+
+  shifts
+}

@@ -56,3 +56,12 @@ test "the time to clear agrees with following each passenger" (rate: Rate, rows:
     expect period.minutes_to_clear == if period.step.waiting == 0 { 0 } else { last_in_line }
   }
 }
+
+test "each run of shortfalls gets one shift, with its largest" {
+  expect shifts_to_cover([0, -4]).is_empty()
+  expect shifts_to_cover([2, 9, 3, 0, 1, -5, 4, 4]) == [
+    Shift { start: -180, end: -135, staff: 9 },
+    Shift { start: -120, end: -105, staff: 1 },
+    Shift { start: -90, end: -60, staff: 4 },
+  ]
+}

@@ -44,7 +44,12 @@ fn main() -> u8 {
   if options.roster is some(file) {
     text = read_text(file) catch e { return report_error(2, "roster: {e}") }
     shifts = roster.parse(text) catch e { return report_error(1, "roster: {e}") }
-    output.add(report.render_roster(coverage.plan_roster(options.checkpoint, arrivals, shifts)))
+    output.add(
+      report.render_roster(
+        coverage.plan_roster(options.checkpoint, arrivals, shifts),
+        coverage.call_in(options.checkpoint, arrivals, shifts),
+      )
+    )
   }
 
   io.with_stdout(add => add(output)) catch e {

@@ -1,6 +1,7 @@
 // These tests run the real main, and the real C module, on a simulated machine.
 import time
 import server/scenarios { CommandResult, run_command, start_command }
+import ./day
 
 const one_flight = "flight,departure,passengers\nAB1,09:00,400\n"
 
@@ -359,5 +360,58 @@ test "a missing roster exits with 2, and so does standard input for both files" 
         exit_code: 2,
         stderr: "lanes: the flights and the roster can't both be standard input\n",
       }
+  })
+}
+
+test "a shift that's called in may begin the day, or end as the evening before does"
+    with scenarios {
+  (departure, times) = each(("00:00", "21:00-1d 23:30-1d"), ("00:30", "21:30-1d 00:00"))
+  with_tool(() => {
+    parts = roster_parts("", "departure,passengers\n{departure},100\n", "start,end,staff\n")
+    expect table_rows(parts, "CALL IN").map(row => row.join(" ")) == ["{times} 6"]
+  })
+}
+
+test "a shortfall that's too large for one row of a roster is printed in full" with scenarios {
+  with_tool(() => {
+    options = "--lanes 40000 --rate 4 --lane-staff 65535 --pair-staff 0"
+    parts = roster_parts(options, "departure,passengers\n23:59,300000\n", "start,end,staff\n")
+    expect column(parts, "CALL IN", 2) == [40_000 * 65_535]
+  })
+}
+
+type Crowd = Int where 0 <= it <= 2000
+type Few = Int where 0 <= it <= 12
+
+test "pasting the CALL IN shifts into a roster gives the NEW table" (
+  flights: List<(time.TimeOfDay, Crowd)>,
+  rostered: List<(day.Minute, day.Minute, u8)>,
+  lanes: Few,
+  lane_staff: Few,
+  pair_staff: Few,
+  wait: Few,
+) with scenarios {
+  var input = "departure,passengers\n12:00,1\n", shifts = "start,end,staff\n"
+  for (departure, passengers) in flights { input.add("{departure},{passengers}\n") }
+  for (start, end, staff) in rostered {
+    if start < end {
+      shifts.add("{day.time_text(start)},{day.time_text(end)},{staff}\n")
+    }
+  }
+
+  options = "--lanes {lanes} --lane-staff {lane_staff} --pair-staff {pair_staff} --wait {2 * wait}m"
+  with_tool(() => {
+    before = roster_parts(options, input, shifts)
+    if not before.contains("CALL IN: nobody") {
+      for row in table_rows(before, "CALL IN") { shifts.add("{row.join(",")}\n") }
+    }
+
+    after = roster_parts(options, input, shifts)
+    usual = run_command("- {options}", input: input).stdout
+    expect after.contains("CALL IN: nobody")
+
+    // The tables differ only in the columns "on duty" and "clears in".
+    expect table_rows(after, "ROSTER").map(row => (row[..1] + row[2..9] + row[10..]).join(" "))
+      == table_rows(usual, "NEW").map(row => row.join(" "))
   })
 }

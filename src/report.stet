@@ -5,6 +5,7 @@ import ./comparison { Changes, Fault, Period }
 import ./coverage { RosterPeriod }
 import ./day
 import ./model { Demand }
+import ./roster { Shift }
 
 pub fn render(checkpoint: Checkpoint, whole_day: [Period]) -> Text {
   periods = working_hours(whole_day, period => period.step.demand)
@@ -20,9 +21,9 @@ pub fn render(checkpoint: Checkpoint, whole_day: [Period]) -> Text {
 }
 
 // Returns the parts that follow the report when there's a roster.
-pub fn render_roster(whole_day: [RosterPeriod]) -> Text {
+pub fn render_roster(whole_day: [RosterPeriod], call_in: [Shift]) -> Text {
   periods = working_hours(whole_day, period => period.step.demand) else return ""
-  "\n" + roster_table(periods)
+  "\n" + [roster_table(periods), call_in_table(call_in)].join("\n")
 }
 
 // Leaves out the periods before the first passenger and after the last.
@@ -192,6 +193,16 @@ fn clears_in(period: RosterPeriod) -> Text {
 fn roster_mark(period: RosterPeriod) -> Text {
   cause = if period.is_short_of_staff { ", short of staff" } else { "" }
   capacity_mark(period.step.choice.is_over_capacity) + cause
+}
+
+fn call_in_table(shifts: [Shift]) -> Text {
+  if shifts.is_empty() { return "CALL IN: nobody\n" }
+
+  section(
+    "CALL IN: further shifts that would staff the new table",
+    ["start", "end", "staff"],
+    shifts.map(shift => [day.time_text(shift.start), day.time_text(shift.end), "{shift.staff}"]),
+  )
 }
 
 // The first column labels the rows, one with no heading holds remarks, and the rest hold numbers.
