@@ -23,7 +23,7 @@ pub fn render(checkpoint: Checkpoint, whole_day: [Period]) -> Text {
 // Returns the parts that follow the report when there's a roster.
 pub fn render_roster(whole_day: [RosterPeriod], call_in: [Shift]) -> Text {
   periods = working_hours(whole_day, period => period.step.demand) else return ""
-  "\n" + [roster_table(periods), call_in_table(call_in)].join("\n")
+  "\n" + [roster_table(periods), call_in_table(call_in), roster_summary(whole_day)].join("\n")
 }
 
 // Leaves out the periods before the first passenger and after the last.
@@ -203,6 +203,32 @@ fn call_in_table(shifts: [Shift]) -> Text {
     ["start", "end", "staff"],
     shifts.map(shift => [day.time_text(shift.start), day.time_text(shift.end), "{shift.staff}"]),
   )
+}
+
+fn roster_summary(whole_day: [RosterPeriod]) -> Text {
+  require not whole_day.is_empty()
+
+  arrived = whole_day.sum(period => period.step.demand.arrivals)
+  served = whole_day.sum(period => period.step.served)
+  waiting = whole_day[whole_day.size - 1].step.waiting
+
+  // Nothing limits a roster's rows, and forty million of them can overflow an Int here.
+  on_duty = whole_day.sum(period => i128(period.on_duty))
+  on_lanes = whole_day.sum(period => period.on_lanes)
+  """
+    Roster passengers: {arrived} arrived = {served} served + {waiting} still waiting
+    Periods short of staff: {whole_day.count(period => period.is_short_of_staff)}
+    Slowest queue to clear: {slowest_queue(whole_day)}
+    Staff quarter hours: {on_duty} on duty = {on_lanes} on lanes + {on_duty - on_lanes} spare
+
+    """
+}
+
+// A queue that never clears is the slowest, and the earliest wins a tie.
+fn slowest_queue(periods: [RosterPeriod]) -> Text {
+  queues = periods.filter(period => period.step.waiting > 0)
+  slowest = queues.max_by(period => period.minutes_to_clear else Int.max_value()) else return "none"
+  "{clears_in(slowest)}, left by {day.start_time(slowest.index)}"
 }
 
 // The first column labels the rows, one with no heading holds remarks, and the rest hold numbers.

@@ -47,3 +47,10 @@ expect_text out 'Periods with a numerical failure: 10'
 { echo departure,passengers; yes 12:00,200 | head -n 1000000; } > many.csv
 expect_exit 0 "$PROGRAM" many.csv
 expect_text out 'Passengers: 200000000 arrived'
+
+# A million of the largest shifts, against the largest day.
+{ echo start,end,staff; yes 00:00-1d,24:00,2147483647 | head -n 1000000; } > shifts.csv
+expect_exit 0 "$PROGRAM" largest.csv --lanes 2147483647 --roster shifts.csv
+expect_text out 'CALL IN: nobody'
+expect_text out 'Roster passengers: 2147483647 arrived = 2147483647 served + 0 still waiting'
+expect_text out 'Staff quarter hours: 231928233876000000 on duty'
