@@ -44,6 +44,10 @@ pub fn Checkpoint.unpaired_staff(self, lanes: Lanes) -> Int {
 // Returns the most of the checkpoint's lanes that these staff can open, sharing between pairs.
 pub fn Checkpoint.lanes_staffed_by(self, staff: Int) -> Lanes {
   require staff >= 0
+  claim result <= @lanes and @paired_staff(result) <= staff
+  claim every more: Lanes {
+    if result < more <= @lanes { @paired_staff(more) > staff }
+  }
 
   // This also covers lanes that need no staff, so there's no division by zero below.
   if staff >= @paired_staff(@lanes) { return @lanes }

@@ -19,6 +19,46 @@ pub fn plan_roster(
   arrivals: [Passengers],
   shifts: [Shift],
 ) -> List<RosterPeriod> {
+  claim result.size == arrivals.size
+  claim every at, period in result {
+    period.index == at
+      and period.on_duty == roster.on_duty(shifts, at)
+      and period.step.demand.arrivals == arrivals[at]
+      and period.step.demand.carried_in == if at == 0 { 0 } else { result[at - 1].step.waiting }
+  }
+
+  // By the end of any period, everyone who has arrived has been served or is still waiting.
+  claim every at, period in result {
+    arrivals[..at + 1].sum() == result[..at + 1].sum(each => each.step.served) + period.step.waiting
+  }
+
+  // The open lanes exist, and never need more staff than are on duty.
+  claim every period in result {
+    period.step.choice.lanes <= checkpoint.lanes
+      and period.on_lanes == checkpoint.paired_staff(period.step.choice.lanes)
+      and period.on_lanes <= period.on_duty
+  }
+
+  // Nobody is left waiting while those staff could open another lane.
+  claim every period in result {
+    if period.step.waiting > 0 and period.step.choice.lanes < checkpoint.lanes {
+      checkpoint.paired_staff(period.step.choice.lanes + 1) > period.on_duty
+    }
+  }
+
+  // The count is the smallest that meets the target, or else all that the staff can open.
+  claim every period in result {
+    plan.is_right(period.step, Checkpoint {
+      ..checkpoint,
+      lanes: checkpoint.lanes_staffed_by(period.on_duty),
+    })
+  }
+
+  claim every period in result {
+    period.is_short_of_staff
+      == (period.step.choice.is_over_capacity and period.step.choice.lanes < checkpoint.lanes)
+  }
+
   on_duty = List.filled_by(arrivals.size, period => roster.on_duty(shifts, period))
   available = on_duty.map(staff => checkpoint.lanes_staffed_by(staff))
   steps = plan.plan_within(checkpoint, arrivals, available)

@@ -46,6 +46,16 @@ pub fn plan_within(
   available: [Lanes],
 ) -> List<Step> {
   require arrivals.sum() <= max_count, available.size == arrivals.size
+  claim result.size == arrivals.size
+  claim every at, step in result {
+    arrivals[..at + 1].sum() == result[..at + 1].sum(each => each.served) + step.waiting
+  }
+
+  claim every at, step in result {
+    step.demand.arrivals == arrivals[at]
+      and step.demand.carried_in == if at == 0 { 0 } else { result[at - 1].waiting }
+      and is_right(step, Checkpoint { ..checkpoint, lanes: available[at] })
+  }
 
   var steps = List<Step>()
   for at, count in arrivals {
@@ -59,9 +69,20 @@ pub fn plan_within(
 fn plan_period(checkpoint: Checkpoint, demand: Demand) -> Step {
   require demand.carried_in + demand.arrivals <= max_count
   claim result.served + result.waiting == demand.carried_in + demand.arrivals
+  claim is_right(result, checkpoint)
 
   choice = model.recommend(checkpoint, demand)
   present = demand.carried_in + demand.arrivals
   served = min(present, model.capacity(checkpoint, choice.lanes))
   Step { demand, choice, served, waiting: present - served }
+}
+
+// The count is the model's, its lanes serve all that they have time for and no more, and anyone
+// who's left marks the period.
+pub spec fn is_right(step: Step, checkpoint: Checkpoint) -> Bool {
+  present = step.demand.carried_in + step.demand.arrivals
+  model.is_right(step.choice, checkpoint, step.demand)
+    and step.served == min(present, step.choice.lanes * checkpoint.rate / 4)
+    and step.waiting == present - step.served
+    and (step.waiting == 0 or (step.choice.is_over_capacity and step.choice.on_time == 0))
 }
