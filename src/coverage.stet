@@ -2,7 +2,7 @@
 import ./checkpoint { Checkpoint, HourlyRate }
 import ./day
 import ./plan { Step }
-import ./roster { Shift }
+import ./roster { Shift, rostered, spans }
 import ./schedule { Passengers }
 
 pub data RosterPeriod {
@@ -22,7 +22,7 @@ pub fn plan_roster(
   claim result.size == arrivals.size
   claim every at, period in result {
     period.index == at
-      and period.on_duty == roster.on_duty(shifts, at)
+      and period.on_duty == rostered(shifts, at)
       and period.step.demand.arrivals == arrivals[at]
       and period.step.demand.carried_in == if at == 0 { 0 } else { result[at - 1].step.waiting }
   }
@@ -59,6 +59,13 @@ pub fn plan_roster(
       == (period.step.choice.is_over_capacity and period.step.choice.lanes < checkpoint.lanes)
   }
 
+  // Only an empty queue clears at once, and one never clears just if too few are served after it.
+  claim every at, period in result {
+    (period.minutes_to_clear == 0) == (period.step.waiting == 0)
+      and (period.minutes_to_clear is none)
+        == (result[at + 1..].sum(later => later.step.served) < period.step.waiting)
+  }
+
   on_duty = List.filled_by(arrivals.size, period => roster.on_duty(shifts, period))
   available = on_duty.map(staff => checkpoint.lanes_staffed_by(staff))
   steps = plan.plan_within(checkpoint, arrivals, available)
@@ -75,6 +82,9 @@ pub fn plan_roster(
 // Returns how long the later periods take to screen a queue, which goes ahead of their arrivals.
 // Returns none if some of it is left after the last.
 fn minutes_to_clear(waiting: Passengers, later: [Step], rate: HourlyRate) -> Int? {
+  claim (result == 0) == (waiting == 0)
+  claim (result is none) == (later.sum(step => step.served) < waiting)
+
   if waiting == 0 { return 0 }
 
   var left = waiting
@@ -89,20 +99,47 @@ fn minutes_to_clear(waiting: Passengers, later: [Step], rate: HourlyRate) -> Int
   none
 }
 
-// Returns the further shifts that would staff the plan that has no roster.
-pub fn call_in(checkpoint: Checkpoint, arrivals: [Passengers], shifts: [Shift]) -> List<Shift> {
-  steps = plan.plan_day(checkpoint, arrivals)
-  shifts_to_cover(List.filled_by(steps.size, at => {
-    checkpoint.paired_staff(steps[at].choice.lanes) - roster.on_duty(shifts, at)
+// Returns the further shifts that would staff every step of a plan.
+pub fn call_in(checkpoint: Checkpoint, wanted: [Step], shifts: [Shift]) -> List<Shift> {
+  claim every at, step in wanted {
+    rostered(shifts, at) + rostered(result, at) >= checkpoint.paired_staff(step.choice.lanes)
+  }
+
+  // Nobody is called in for a period that already has enough.
+  claim every at, step in wanted {
+    rostered(result, at) == 0 or rostered(shifts, at) < checkpoint.paired_staff(step.choice.lanes)
+  }
+
+  shifts_to_cover(List.filled_by(wanted.size, at => {
+    checkpoint.paired_staff(wanted[at].choice.lanes) - roster.on_duty(shifts, at)
   }))
 }
 
 // Returns a shift for each unbroken run of periods with a shortfall, with the run's largest.
 fn shifts_to_cover(shortfalls: [Int]) -> List<Shift> {
   require shortfalls.size <= day.period_count
+  claim every at, shortfall in shortfalls {
+    if shortfall > 0 { rostered(result, at) >= shortfall } else { rostered(result, at) == 0 }
+  }
+
+  // No run is split, and no shift is larger than some period in it needs.
+  claim every next in 1..result.size { result[next - 1].end < result[next].start }
+  claim every shift in result {
+    any at, shortfall in shortfalls { spans(shift, at) and shift.staff == shortfall }
+  }
 
   var shifts = List<Shift>()
   for at, shortfall in shortfalls {
+    invariant every shift in shifts { shift.start < shift.end <= day.start_minute(at) }
+    invariant (at > 0 and shortfalls[at - 1] > 0) == (shifts.last()?.end == day.start_minute(at))
+    invariant every done in 0..at {
+      if shortfalls[done] > 0 {
+        rostered(shifts, done) >= shortfalls[done]
+      } else {
+        rostered(shifts, done) == 0
+      }
+    }
+
     if shortfall <= 0 { continue }
 
     if at > 0 and shortfalls[at - 1] > 0 {
@@ -115,4 +152,38 @@ fn shifts_to_cover(shortfalls: [Int]) -> List<Shift> {
   }
 
   shifts
+}
+
+// Adding the shifts that are called in gives exactly the plan that has no roster.
+pub proof fn calling_in_is_enough(
+  checkpoint: Checkpoint,
+  arrivals: [Passengers],
+  shifts: [Shift],
+  wanted: [Step],
+  topped_up: [Shift],
+  periods: [RosterPeriod],
+) {
+  require arrivals.sum() <= schedule.max_count
+  require wanted == plan.plan_day(checkpoint, arrivals)
+  require topped_up == shifts + call_in(checkpoint, wanted, shifts)
+  require periods == plan_roster(checkpoint, arrivals, topped_up)
+  claim periods.size == wanted.size
+  claim every at, period in periods { period.step == wanted[at] and not period.is_short_of_staff }
+
+  available = periods.map(period => checkpoint.lanes_staffed_by(period.on_duty))
+  steps = periods.map(period => period.step)
+  prove every at, period in periods {
+    steps[at] == period.step and available[at] == checkpoint.lanes_staffed_by(period.on_duty)
+  }
+
+  prove every at, step in steps {
+    plan.is_right(step, Checkpoint { ..checkpoint, lanes: available[at] })
+  }
+
+  prove every at, step in wanted {
+    checkpoint.paired_staff(step.choice.lanes) <= periods[at].on_duty
+  }
+
+  prove every at, step in wanted { step.choice.lanes <= available[at] <= checkpoint.lanes }
+  plan.spare_lanes_change_nothing(checkpoint, arrivals, available, wanted, steps, arrivals.size)
 }

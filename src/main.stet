@@ -47,7 +47,7 @@ fn main() -> u8 {
     output.add(
       report.render_roster(
         coverage.plan_roster(options.checkpoint, arrivals, shifts),
-        coverage.call_in(options.checkpoint, arrivals, shifts),
+        coverage.call_in(options.checkpoint, periods.map(period => period.step), shifts),
       )
     )
   }

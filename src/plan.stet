@@ -17,7 +17,7 @@ pub fn plan_day(checkpoint: Checkpoint, arrivals: [Passengers]) -> List<Step> {
   claim every at, step in result {
     step.demand.arrivals == arrivals[at]
       and step.demand.carried_in == if at == 0 { 0 } else { result[at - 1].waiting }
-      and model.is_right(step.choice, checkpoint, step.demand)
+      and is_right(step, checkpoint)
   }
 
   // Whatever the wait, nobody is left waiting unless every lane is open, the period is marked, and
@@ -85,4 +85,39 @@ pub spec fn is_right(step: Step, checkpoint: Checkpoint) -> Bool {
     and step.served == min(present, step.choice.lanes * checkpoint.rate / 4)
     and step.waiting == present - step.served
     and (step.waiting == 0 or (step.choice.is_over_capacity and step.choice.on_time == 0))
+}
+
+// Taking away only lanes that a plan doesn't open leaves its first `count` steps as they were.
+pub proof fn spare_lanes_change_nothing(
+  checkpoint: Checkpoint,
+  arrivals: [Passengers],
+  available: [Lanes],
+  full: [Step],
+  limited: [Step],
+  count: Int,
+) {
+  require 0 <= count <= arrivals.size
+  require full.size == arrivals.size, limited.size == arrivals.size, available.size == arrivals.size
+  require every at in 0..arrivals.size {
+    full[at].choice.lanes <= available[at] <= checkpoint.lanes
+      and carries_on(full, arrivals, at)
+      and carries_on(limited, arrivals, at)
+      and is_right(full[at], checkpoint)
+      and is_right(limited[at], Checkpoint { ..checkpoint, lanes: available[at] })
+  }
+
+  claim every at in 0..count { limited[at] == full[at] }
+  decreases count
+
+  if count > 0 {
+    spare_lanes_change_nothing(checkpoint, arrivals, available, full, limited, count - 1)
+  }
+}
+
+// The step has its period's arrivals, and the queue that the step before it left.
+spec fn carries_on(steps: [Step], arrivals: [Passengers], at: Int) -> Bool {
+  require 0 <= at < min(steps.size, arrivals.size)
+
+  steps[at].demand.arrivals == arrivals[at]
+    and steps[at].demand.carried_in == if at == 0 { 0 } else { steps[at - 1].waiting }
 }

@@ -7,11 +7,24 @@ import ./sheet
 // A shift that's called in may need more staff than one row of a roster can hold.
 pub data Shift { start: Minute, end: Minute, staff: Size }
 
-pub fn Shift.covers(self, period: Size) -> Bool {
+fn Shift.covers(self, period: Size) -> Bool {
   @start <= day.start_minute(period) and day.end_minute(period) <= @end
 }
 
+// This is `on_duty` for claims. Period 0 starts 180 minutes before 00:00.
+pub spec fn rostered(shifts: [Shift], period: Int) -> Int {
+  claim result >= 0
+
+  shifts.sum(shift => if spans(shift, period) { shift.staff } else { 0 })
+}
+
+pub spec fn spans(shift: Shift, period: Int) -> Bool {
+  shift.start <= 15 * period - 180 and 15 * period - 165 <= shift.end
+}
+
 pub fn on_duty(shifts: [Shift], period: Size) -> Int {
+  claim result == rostered(shifts, period)
+
   shifts.sum(shift => if shift.covers(period) { shift.staff } else { 0 })
 }
 
