@@ -172,9 +172,6 @@ pub proof fn calling_in_is_enough(
 
   available = periods.map(period => checkpoint.lanes_staffed_by(period.on_duty))
   steps = periods.map(period => period.step)
-  prove every at, period in periods {
-    steps[at] == period.step and available[at] == checkpoint.lanes_staffed_by(period.on_duty)
-  }
 
   prove every at, step in steps {
     plan.is_right(step, Checkpoint { ..checkpoint, lanes: available[at] })
