@@ -3,7 +3,7 @@
 Works out how many airport screening lanes to open each quarter hour, and how many staff they need,
 by two formulas. The old one, a C module in legacy/, uses factorials that overflow. The new one keeps
 its arrivals, but uses a stable recurrence, carries waiting passengers forward and shares staff
-between paired lanes.
+between paired lanes. It can also check a staff roster against the day.
 
     stet build
     tmp/main sample/morning.csv --wait 3m
@@ -19,8 +19,8 @@ In this example, overflow leaves the old table a lane short at 07:15:
 
     printf 'departure,passengers\n09:00,6700\n' | tmp/main -
 
-It exits with 0 after a report, even one that's over capacity, 1 for a bad schedule, 2 for a bad
-option or an unreadable file, and 3 if output was lost.
+It exits with 0 after a report, even one that's over capacity, 1 for a bad schedule or roster, 2 for
+a bad option or an unreadable file, and 3 if output was lost.
 
 ## Reading the report
 OLD and NEW are the staffing tables. CHANGES and TOTALS go from one to the other, a cause at a time:
@@ -36,6 +36,30 @@ can't clear the carried queue within the target's wait, or leave anyone waiting 
 
 **Real waits just after a long overload can be worse than shown,** because the carried queue is
 worked out from average rates.
+
+## Checking a roster
+    tmp/main sample/morning.csv --roster sample/shifts.csv
+
+That prints the usual report, and then [sample/shifts.txt](sample/shifts.txt). The roster is:
+
+    start,end,staff
+    03:30,11:30,30
+    05:00,09:00,66
+    05:50,07:50,39
+
+Headings and times are written as in the schedule. `-1d` after a time means the day before, and an end
+may be `24:00`. A shift must end after it starts, so a night shift is `22:00-1d,06:00`. Staff is a
+whole number from 0 to 2147483647. A shift is on duty only in the periods that it covers wholly, and
+overlapping shifts add up. Either file may be `-`, but not both.
+
+- **ROSTER** plans the day again, with its own queue and only the lanes that the staff on duty can
+  open. A period that's over capacity is also `short of staff` if a lane had to stay shut.
+- **Clears in** is the time from a period's end until everyone then waiting has been screened, first
+  come, first served, rounded up to a minute. It's `never` if some are still there at midnight.
+- **CALL IN** has a shift for each run of periods with fewer on duty than the NEW table's staff, with
+  the run's largest shortfall. Here, adding `05:30,07:00,64` to the roster gives the NEW table's
+  lanes and queues.
+- **The closing lines** cover the whole day, from 21:00-1d to midnight.
 
 ## The model
 A period has c lanes that each screen μ passengers an hour, λ arrivals an hour, and Q passengers
@@ -79,10 +103,22 @@ queue adds are put down to backlog.
 - A period counts as changed by backlog exactly when the queue changes its lanes or puts it over
   capacity. That never happens when nobody was carried in.
 
+**Proved** of the plan under a roster, whenever it returns:
+- The staff on duty are those of the shifts that cover the whole period. The open lanes never need
+  more, and nobody is left waiting while they could open another of the checkpoint's lanes.
+- The count is the smallest that meets the target in the model, or else is all that the staff can
+  open, and just then is the period marked. It's short of staff exactly when it's marked with a lane
+  shut.
+- By the end of each period, everyone who has arrived has been served or is still waiting.
+- A queue clears in no time exactly when it's empty, and never clears exactly when the rest of the
+  day serves fewer than are in it.
+- Adding the CALL IN shifts gives exactly the new plan, with no period short of staff. Nobody is
+  called in for a period that already has the new plan's staff.
+
 **Where the proofs stop.** "The model" in a claim is the code's own formula, so a slip in it could
 leave the claims true, even one that marked every period with passengers. The proofs start from the
-arrivals and the settings, and end before the report is laid out. They say nothing about what the C
-module works out.
+arrivals, the shifts and the settings, and end before the report is laid out. They say nothing about
+what the C module works out.
 
 **Checked on every run,** which stops with exit code 101 if one fails:
 - The C module's arrivals add up to the schedule's passengers.
@@ -95,5 +131,9 @@ module works out.
 - That another lane never lowers the percentage, and that backlog never removes lanes.
 - The C module: when passengers arrive, that it's given every setting, reading its percentage, and
   that it agrees with the recurrence up to 12 lanes.
-- Reading the schedule and the options, and the exit codes.
-- Printing, including the totals. Each row is compared with a plain model of the report.
+- Reading the schedule, the roster and the options, and the exit codes.
+- Printing, including the totals. Each row of the usual report is compared with a plain model of it,
+  and the roster's parts with worked examples.
+- The minutes that a queue takes to clear, against following each passenger.
+- That the printed CALL IN shifts can be read back as a roster's rows. One of more than 2147483647
+  staff has to be split into several.
