@@ -1,9 +1,7 @@
 # Notes
 
 ## Open questions
-- Should a CALL IN shift of more than 2147483647 staff be printed as several rows? A run gets one
-  shift, but a roster's row can't hold that many. It's printed as one, with the true figure, so it
-  has to be split to go in a roster. It takes over 20,000 open lanes.
+None.
 
 ## Rules that must always hold
 1. Every passenger on a flight arrives at the checkpoint once, and every table uses the same arrivals.
@@ -19,6 +17,8 @@
    nobody is left waiting while those staff could open another of the checkpoint's lanes.
 9. Adding the CALL IN shifts to the roster gives exactly the NEW table's lanes and queues, with no
    period short of staff.
+10. No CALL IN shift is longer than `--longest-shift`.
+11. That limit never has more people called in for a period than there would be without it.
 
 ## Other rules
 - The show-up curve in legacy/ and the defaults that `--help` lists are the figures to use. All but
@@ -57,3 +57,7 @@
 - The schedule is read and checked before the roster, so its fault is the one that's reported.
 - CALL IN goes by the NEW table's staff, and "short of staff" by the roster's own queue. So a period
   can be short of staff and have no CALL IN shift, if an earlier shift would prevent its queue.
+- A CALL IN shift of more than 2147483647 staff is one row, with the true figure.
+- `--longest-shift` is rounded down to whole quarter hours, so `100m` gives shifts of 90 minutes.
+  Shifts that met inside a period would leave it uncovered, against rule 9.
+- A bad `--longest-shift` is refused before either file is read, even on a day with no passengers.
