@@ -61,6 +61,19 @@ overlapping shifts add up. Either file may be `-`, but not both.
   lanes and queues.
 - **The closing lines** cover the whole day, from 21:00-1d to midnight.
 
+### Limiting a called-in shift
+    tmp/main sample/morning.csv --roster sample/shifts.csv --longest-shift 1h
+
+With `--longest-shift TIME`, a run that's longer than TIME gets several shifts, one straight after
+another from its start. Each is as many whole quarter hours as fit in TIME, and the last takes what's
+left. Each has the largest shortfall of its own part, and its own row. Here CALL IN's rows become:
+
+    05:30  06:30     64
+    06:30  07:00     45
+
+The rest of the report is the same, and the roster's own shifts may be longer. TIME is written as for
+`--wait`, such as `8h` or `7h30m`. It has to be at least an hour, and the option needs `--roster`.
+
 ## The model
 A period has c lanes that each screen μ passengers an hour, λ arrivals an hour, and Q passengers
 carried in. With a = λ/μ and a target wait of T:

@@ -99,8 +99,19 @@ fn minutes_to_clear(waiting: Passengers, later: [Step], rate: HourlyRate) -> Int
   none
 }
 
+pub type ShiftLimit = Duration where it >= 1h, "must be at least 1h"
+
+spec fn is_within(minutes: Int, longest: ShiftLimit?) -> Bool {
+  if longest is some(limit) { minutes * 60_000_000 <= limit.micros() } else { true }
+}
+
 // Returns the further shifts that would staff every step of a plan.
-pub fn call_in(checkpoint: Checkpoint, wanted: [Step], shifts: [Shift]) -> List<Shift> {
+pub fn call_in(
+  checkpoint: Checkpoint,
+  wanted: [Step],
+  shifts: [Shift],
+  longest: ShiftLimit?,
+) -> List<Shift> {
   claim every at, step in wanted {
     rostered(shifts, at) + rostered(result, at) >= checkpoint.paired_staff(step.choice.lanes)
   }
@@ -110,20 +121,29 @@ pub fn call_in(checkpoint: Checkpoint, wanted: [Step], shifts: [Shift]) -> List<
     rostered(result, at) == 0 or rostered(shifts, at) < checkpoint.paired_staff(step.choice.lanes)
   }
 
-  shifts_to_cover(List.filled_by(wanted.size, at => {
+  shortfalls = List.filled_by(wanted.size, at => {
     checkpoint.paired_staff(wanted[at].choice.lanes) - roster.on_duty(shifts, at)
-  }))
+  })
+
+  shifts_to_cover(shortfalls, longest)
 }
 
-// Returns a shift for each unbroken run of periods with a shortfall, with the run's largest.
-fn shifts_to_cover(shortfalls: [Int]) -> List<Shift> {
+// Covers each unbroken run of periods that have a shortfall with shifts of whole periods. Each is
+// as long as it can be, and has the largest shortfall of its own part of the run.
+fn shifts_to_cover(shortfalls: [Int], longest: ShiftLimit?) -> List<Shift> {
   require shortfalls.size <= day.period_count
   claim every at, shortfall in shortfalls {
     if shortfall > 0 { rostered(result, at) >= shortfall } else { rostered(result, at) == 0 }
   }
 
-  // No run is split, and no shift is larger than some period in it needs.
-  claim every next in 1..result.size { result[next - 1].end < result[next].start }
+  // A run is split only where another period would take a shift past the limit.
+  claim every next in 1..result.size {
+    result[next - 1].end < result[next].start
+      or (result[next - 1].end == result[next].start
+        and not is_within(result[next - 1].end + 15 - result[next - 1].start, longest))
+  }
+
+  // No shift is larger than some period in it needs.
   claim every shift in result {
     any at, shortfall in shortfalls { spans(shift, at) and shift.staff == shortfall }
   }
@@ -142,10 +162,9 @@ fn shifts_to_cover(shortfalls: [Int]) -> List<Shift> {
 
     if shortfall <= 0 { continue }
 
-    if at > 0 and shortfalls[at - 1] > 0 {
-      edit run = shifts[shifts.size - 1]
-      run.end = day.end_minute(at)
-      run.staff = max(run.staff, shortfall)
+    if edit shifts.last() is some(last) and can_stay_for(last, at, longest) {
+      last.end = day.end_minute(at)
+      last.staff = max(last.staff, shortfall)
     } else {
       shifts.push(Shift { start: day.start_minute(at), end: day.end_minute(at), staff: shortfall })
     }
@@ -154,18 +173,26 @@ fn shifts_to_cover(shortfalls: [Int]) -> List<Shift> {
   shifts
 }
 
+// Whether a shift ends as a period starts, and could take it in without passing the limit.
+fn can_stay_for(shift: Shift, period: Size, longest: ShiftLimit?) -> Bool {
+  if shift.end != day.start_minute(period) { return false }
+  limit = longest else return true
+  (day.end_minute(period) - shift.start) * 1m <= limit
+}
+
 // Adding the shifts that are called in gives exactly the plan that has no roster.
 pub proof fn calling_in_is_enough(
   checkpoint: Checkpoint,
   arrivals: [Passengers],
   shifts: [Shift],
+  longest: ShiftLimit?,
   wanted: [Step],
   topped_up: [Shift],
   periods: [RosterPeriod],
 ) {
   require arrivals.sum() <= schedule.max_count
   require wanted == plan.plan_day(checkpoint, arrivals)
-  require topped_up == shifts + call_in(checkpoint, wanted, shifts)
+  require topped_up == shifts + call_in(checkpoint, wanted, shifts, longest)
   require periods == plan_roster(checkpoint, arrivals, topped_up)
   claim periods.size == wanted.size
   claim every at, period in periods { period.step == wanted[at] and not period.is_short_of_staff }

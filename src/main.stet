@@ -6,7 +6,7 @@ import io
 import system
 import ./checkpoint { Checkpoint }
 import ./comparison
-import ./coverage
+import ./coverage { ShiftLimit }
 import ./legacy
 import ./report
 import ./roster
@@ -14,10 +14,11 @@ import ./schedule { Schedule }
 
 // Compares the lanes and staff that the old and new queue formulas call for through a day.
 data Options {
-  flights: cli.FileOrDash,  // CSV with the columns departure (HH:MM) and passengers
-  roster: cli.FileOrDash?,  // check these shifts: CSV with the columns start, end and staff
+  flights: cli.FileOrDash,     // CSV with the columns departure (HH:MM) and passengers
+  roster: cli.FileOrDash?,     // check these shifts: CSV with the columns start, end and staff
+  longest_shift: ShiftLimit?,  // with --roster, the longest shift to call in (1h or more)
   checkpoint: Checkpoint,
-}
+} where longest_shift is none or roster is not none, "--longest-shift needs --roster"
 
 Options is cli.Cli { flights as "FLIGHTS" }
 
@@ -44,10 +45,11 @@ fn main() -> u8 {
   if options.roster is some(file) {
     text = read_text(file) catch e { return report_error(2, "roster: {e}") }
     shifts = roster.parse(text) catch e { return report_error(1, "roster: {e}") }
+    wanted = periods.map(period => period.step)
     output.add(
       report.render_roster(
         coverage.plan_roster(options.checkpoint, arrivals, shifts),
-        coverage.call_in(options.checkpoint, periods.map(period => period.step), shifts),
+        coverage.call_in(options.checkpoint, wanted, shifts, options.longest_shift),
       )
     )
   }

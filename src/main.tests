@@ -596,3 +596,90 @@ test "a period can be short of staff with nobody left waiting" with scenarios {
       """
   })
 }
+
+// Returns CALL IN's rows under a limit, having checked that the rest of the report is unchanged.
+fn limited_call_in(longest: Str, flight_rows: Str, shift_rows: Str) -> List<Text> {
+  scenarios.write_file("flights.csv", "departure,passengers\n{flight_rows}")
+  scenarios.write_file("shifts.csv", "start,end,staff\n{shift_rows}")
+  unlimited = run_command("flights.csv --roster shifts.csv")
+  limited = run_command("flights.csv --roster shifts.csv --longest-shift {longest}")
+  expect limited.exit_code == 0 and limited.stderr == ""
+  expect without_call_in_rows(limited.stdout) == without_call_in_rows(unlimited.stdout)
+  if limited.stdout.contains("CALL IN: nobody") { return [] }
+  table_rows(limited.stdout, "CALL IN").map(row => row.join(" "))
+}
+
+fn without_call_in_rows(output: Str) -> List<Str> {
+  output.split_text("\n\n")
+    .map(section => if section.starts_with("CALL IN") { section.cut('\n').0 } else { section })
+}
+
+test "a thinly staffed day gets two shifts of 8 hours in place of one of 16" with scenarios {
+  flights = "06:00,1800\n07:00,3000\n08:00,2200\n09:00,1200\n10:00,900\n11:00,900\n"
+    + "12:00,1200\n13:00,1000\n14:00,800\n15:00,800\n16:00,1100\n17:00,1600\n"
+    + "18:00,1500\n19:00,1000\n20:00,700\n21:00,600\n22:00,400\n"
+  with_tool(() => {
+    expect limited_call_in("8h", flights, "03:00,22:00,20\n")
+      == ["03:30 11:30 80", "11:30 19:30 36"]
+  })
+}
+
+test "a run as long as the limit is one shift, and a period more is another" with scenarios {
+  with_tool(() => {
+    expect limited_call_in("2h30m", "09:00,600\n", "") == ["06:00 08:30 20"]
+    expect limited_call_in("135m", "09:00,600\n", "") == ["06:00 08:15 20", "08:15 08:30 6"]
+  })
+}
+
+test "a run is cut across midnight, and a later short one is left whole" with scenarios {
+  with_tool(() => {
+    expect limited_call_in("1h", "01:00,600\n09:00,600\n", "06:00,08:30,16\n")
+      == ["22:00-1d 23:00-1d 16", "23:00-1d 00:00 20", "00:00 00:30 10", "07:00 07:30 4"]
+  })
+}
+
+test "neighbouring shifts with the same staff stay separate rows" with scenarios {
+  with_tool(() => {
+    expect limited_call_in("90m", "23:45,900\n", "") == ["20:45 22:15 26", "22:15 23:15 26"]
+  })
+}
+
+test "a limit between quarter hours is rounded down" with scenarios {
+  with_tool(() => {
+    expect limited_call_in(each("91m", "100m", "1h44m59.999s"), "23:45,900\n", "")
+      == ["20:45 22:15 26", "22:15 23:15 26"]
+  })
+}
+
+test "the roster's own shifts may be longer than the limit" with scenarios {
+  with_tool(() => {
+    expect limited_call_in("1h", "09:00,600\n", "22:00-1d,24:00,20\n").is_empty()
+  })
+}
+
+test "a limit of less than an hour is refused by name" with scenarios {
+  longest = each("45m", "59m59.999s", "0s")
+  with_tool(() => {
+    command = "flights.csv --roster - --longest-shift {longest}"
+    expect run_command(command, input: "start,end,staff\n") == CommandResult {
+      exit_code: 2,
+      stderr: "lanes: --longest-shift: must be at least 1h (see --help)\n",
+    }
+  })
+}
+
+test "a limit without a roster is refused by name, whatever the schedule" with scenarios {
+  flights = each(one_flight, "departure,passengers\n", "departure,passengers\n25:00,1\n")
+  with_tool(() => {
+    expect run_command("- --longest-shift 8h", input: flights) == CommandResult {
+      exit_code: 2,
+      stderr: "lanes: --longest-shift needs --roster (see --help)\n",
+    }
+  })
+}
+
+test "the help lists the limit" with scenarios {
+  with_tool(() => {
+    expect run_command("--help").stdout.contains("--longest-shift TIME")
+  })
+}
