@@ -302,10 +302,10 @@ test "a printed row that leaves a queue has every lane, no percentage and the ma
 }
 
 // Returns what a roster adds, having checked that the usual report comes first.
-fn roster_parts(options: Str, flights: [u8], shifts: [u8]) -> Text {
+fn roster_parts(options: Str, flights: [u8], shifts: [u8], limit: Str = "") -> Text {
   scenarios.write_file("shifts.csv", shifts)
   usual = run_command("- {options}", input: flights).stdout
-  outcome = run_command("- {options} --roster shifts.csv", input: flights)
+  outcome = run_command("- {options} --roster shifts.csv {limit}", input: flights)
   expect outcome.exit_code == 0 and outcome.stderr == "" and outcome.stdout.starts_with("{usual}\n")
   outcome.stdout[usual.size + 1..]
 }
@@ -382,6 +382,7 @@ test "a shortfall that's too large for one row of a roster is printed in full" w
 
 type Crowd = Int where 0 <= it <= 2000
 type Few = Int where 0 <= it <= 12
+type LimitMinutes = Int where 60 <= it <= 300
 
 test "pasting the CALL IN shifts into a roster gives the NEW table" (
   flights: List<(time.TimeOfDay, Crowd)>,
@@ -390,6 +391,7 @@ test "pasting the CALL IN shifts into a roster gives the NEW table" (
   lane_staff: Few,
   pair_staff: Few,
   wait: Few,
+  longest: LimitMinutes,
 ) with scenarios {
   var input = "departure,passengers\n12:00,1\n", shifts = "start,end,staff\n"
   for (departure, passengers) in flights { input.add("{departure},{passengers}\n") }
@@ -400,8 +402,9 @@ test "pasting the CALL IN shifts into a roster gives the NEW table" (
   }
 
   options = "--lanes {lanes} --lane-staff {lane_staff} --pair-staff {pair_staff} --wait {2 * wait}m"
+  limit = each("", "--longest-shift {longest}m")
   with_tool(() => {
-    before = roster_parts(options, input, shifts)
+    before = roster_parts(options, input, shifts, limit)
     if not before.contains("CALL IN: nobody") {
       for row in table_rows(before, "CALL IN") { shifts.add("{row.join(",")}\n") }
     }
