@@ -126,7 +126,10 @@ queue adds are put down to backlog.
 - A queue clears in no time exactly when it's empty, and never clears exactly when the rest of the
   day serves fewer than are in it.
 - Adding the CALL IN shifts gives exactly the new plan, with no period short of staff. Nobody is
-  called in for a period that already has the new plan's staff.
+  called in for a period that already has the new plan's staff. Both hold with any longest shift.
+- No CALL IN shift is longer than the limit, and a run is split only where another period would pass
+  it. Each shift has the largest shortfall of its own periods.
+- The limit never has more people called in for a period than there would be without it.
 
 **Where the proofs stop.** "The model" in a claim is the code's own formula, so a slip in it could
 leave the claims true, even one that marked every period with passengers. The proofs start from the
@@ -149,4 +152,4 @@ what the C module works out.
   and the roster's parts with worked examples.
 - The minutes that a queue takes to clear, against following each passenger.
 - That the printed CALL IN shifts can be read back as a roster's rows. One of more than 2147483647
-  staff has to be split into several.
+  staff is printed as one row, and has to be split into several to go in a roster.

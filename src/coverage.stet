@@ -121,11 +121,15 @@ pub fn call_in(
     rostered(result, at) == 0 or rostered(shifts, at) < checkpoint.paired_staff(step.choice.lanes)
   }
 
-  shortfalls = List.filled_by(wanted.size, at => {
+  claim every shift in result { is_within(shift.end - shift.start, longest) }
+
+  shifts_to_cover(find_shortfalls(checkpoint, wanted, shifts), longest)
+}
+
+fn find_shortfalls(checkpoint: Checkpoint, wanted: [Step], shifts: [Shift]) -> List<Int> {
+  List.filled_by(wanted.size, at => {
     checkpoint.paired_staff(wanted[at].choice.lanes) - roster.on_duty(shifts, at)
   })
-
-  shifts_to_cover(shortfalls, longest)
 }
 
 // Covers each unbroken run of periods that have a shortfall with shifts of whole periods. Each is
@@ -136,6 +140,11 @@ fn shifts_to_cover(shortfalls: [Int], longest: ShiftLimit?) -> List<Shift> {
     if shortfall > 0 { rostered(result, at) >= shortfall } else { rostered(result, at) == 0 }
   }
 
+  // Each shift is made of whole periods, and is no longer than the limit.
+  claim every shift in result {
+    shift.start % 15 == 0 and shift.end % 15 == 0 and is_within(shift.end - shift.start, longest)
+  }
+
   // A run is split only where another period would take a shift past the limit.
   claim every next in 1..result.size {
     result[next - 1].end < result[next].start
@@ -143,9 +152,28 @@ fn shifts_to_cover(shortfalls: [Int], longest: ShiftLimit?) -> List<Shift> {
         and not is_within(result[next - 1].end + 15 - result[next - 1].start, longest))
   }
 
-  // No shift is larger than some period in it needs.
+  // Each shift lies inside a run, and has the largest shortfall of its own part.
+  claim every shift in result {
+    every at, shortfall in shortfalls {
+      if spans(shift, at) { 0 < shortfall <= shift.staff }
+    }
+  }
+
   claim every shift in result {
     any at, shortfall in shortfalls { spans(shift, at) and shift.staff == shortfall }
+  }
+
+  // With no limit, the same number are called in all through a run.
+  claim every at in 1..shortfalls.size {
+    if longest is none and shortfalls[at - 1] > 0 and shortfalls[at] > 0 {
+      rostered(result, at - 1) == rostered(result, at)
+    }
+  }
+
+  // Everyone who's called in for a period is on one shift.
+  claim every at in 0..shortfalls.size {
+    rostered(result, at) == 0
+      or any shift in result { spans(shift, at) and shift.staff == rostered(result, at) }
   }
 
   var shifts = List<Shift>()
@@ -210,4 +238,48 @@ pub proof fn calling_in_is_enough(
 
   prove every at, step in wanted { step.choice.lanes <= available[at] <= checkpoint.lanes }
   plan.spare_lanes_change_nothing(checkpoint, arrivals, available, wanted, steps, arrivals.size)
+}
+
+// A limit never has more people called in for a period than there would be without it.
+pub proof fn a_limit_calls_in_no_more(
+  checkpoint: Checkpoint,
+  wanted: [Step],
+  shifts: [Shift],
+  longest: ShiftLimit,
+  limited: [Shift],
+  unlimited: [Shift],
+  period: Size,
+) {
+  require limited == call_in(checkpoint, wanted, shifts, longest)
+  require unlimited == call_in(checkpoint, wanted, shifts, none)
+  require period < wanted.size
+  claim rostered(limited, period) <= rostered(unlimited, period)
+
+  shortfalls = find_shortfalls(checkpoint, wanted, shifts)
+  prove limited == shifts_to_cover(shortfalls, longest)
+  prove unlimited == shifts_to_cover(shortfalls, none)
+  if rostered(limited, period) == 0 { return }
+
+  // The period's shift lies inside one run, and has the shortfall of one of its periods.
+  staff = rostered(limited, period)
+  shift = limited.first_where(each => spans(each, period) and each.staff == staff) else return
+  prove every at, shortfall in shortfalls {
+    if spans(shift, at) { shortfall <= rostered(unlimited, period) }
+  } by {
+    level_through_a_run(shortfalls, unlimited, min(period, at), max(period, at))
+  }
+}
+
+proof fn level_through_a_run(shortfalls: [Int], unlimited: [Shift], first: Int, last: Int) {
+  require 0 <= first <= last < shortfalls.size
+  require every at in 1..shortfalls.size {
+    if shortfalls[at - 1] > 0 and shortfalls[at] > 0 {
+      rostered(unlimited, at - 1) == rostered(unlimited, at)
+    }
+  }
+
+  require every at in first..=last { shortfalls[at] > 0 }
+  claim rostered(unlimited, first) == rostered(unlimited, last)
+
+  if first < last { level_through_a_run(shortfalls, unlimited, first, last - 1) }
 }
