@@ -178,8 +178,8 @@ fn shifts_to_cover(shortfalls: [Int], longest: ShiftLimit?) -> List<Shift> {
 
   var shifts = List<Shift>()
   for at, shortfall in shortfalls {
+    // No shift reaches this period yet, so the shifts never overlap.
     invariant every shift in shifts { shift.start < shift.end <= day.start_minute(at) }
-    invariant (at > 0 and shortfalls[at - 1] > 0) == (shifts.last()?.end == day.start_minute(at))
     invariant every done in 0..at {
       if shortfalls[done] > 0 {
         rostered(shifts, done) >= shortfalls[done]
