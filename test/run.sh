@@ -54,3 +54,10 @@ expect_exit 0 "$PROGRAM" largest.csv --lanes 2147483647 --roster shifts.csv
 expect_text out 'CALL IN: nobody'
 expect_text out 'Roster passengers: 2147483647 arrived = 2147483647 served + 0 still waiting'
 expect_text out 'Staff quarter hours: 231928233876000000 on duty'
+
+# The largest day with nobody on duty, in the shortest shifts.
+echo start,end,staff > nobody.csv
+expect_exit 0 "$PROGRAM" largest.csv --lanes 40000 --rate 4 --lane-staff 65535 --pair-staff 0 \
+  --roster nobody.csv --longest-shift 1h
+expect_text out '09:00  10:00  2621400000'
+expect_text out '23:00  24:00  2621400000'
