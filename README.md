@@ -89,52 +89,56 @@ anyone would be carried on. Serving exactly everyone is enough. The lanes and ma
 queue adds are put down to backlog.
 
 ## How it's checked
-**Proved** of the new plan, whenever it returns:
+**Proved** of the NEW table:
 - By the end of each period, everyone who has arrived has been served or is still waiting. Lanes
   serve no more than their rate allows, and leave nobody whom they had time for.
-- No smaller lane count meets the target in the model. The recommended count meets it, or else is
-  every available lane, and just then is the period marked over capacity. The percentage on time is
-  the model's for that count.
+- The recommended lane count is the smallest that meets the target in the model. A period is marked
+  over capacity exactly when no count does, and then every available lane is open. The percentage
+  on time is the model's for the open lanes.
 - Whatever the wait, nobody is left waiting at the end of a period unless every lane is open, the
   period is marked over capacity, and nobody in it is counted as on time.
 - In a period that isn't marked, the lanes clear the carried queue within the target's wait, to a
   millisecond.
 - An empty period opens no lanes.
 - Each pair of lanes, and any odd lane, has its full staff, and sharing never takes more.
-- B and C stay between 0 and 1. The search for a lane count always ends, and nothing can crash it
-  but the check on its percentage, below.
+- The model's B and C stay between 0 and 1. The search for a lane count always ends, and nothing can
+  crash it but the check on its percentage, below.
 
-**Proved** of the comparison, whenever it returns:
+**Proved** of the comparison:
 - Each period keeps its place in the day, and its old answer is what the C module gave for the same
   settings and arrivals.
 - The causes add up to the whole change in a period's lanes and staff. The numerical part is the
   change to the recurrence's answer with no queue, so no queue can alter it. Backlog is the rest of
   the change in lanes, with their full staff. Pairing saves one set of shared staff for each pair.
-- A numerical failure is found exactly when the old answer isn't a number, or differs from that
-  answer in its lanes, in its mark or by a tenth of a point, and the worst kind is the one named. A
-  numerical change in lanes or staff always comes with one.
+- A numerical failure is found exactly when the old answer isn't a number, or differs from the
+  recurrence's with no queue: in its lanes, in its over-capacity mark, or by at least a tenth of a
+  point on time. The worst kind is the one named. Every numerical change in lanes or staff counts as
+  a failure.
 - A period counts as changed by backlog exactly when the queue changes its lanes or puts it over
   capacity. That never happens when nobody was carried in.
 
-**Proved** of the plan under a roster, whenever it returns:
+**Proved** of ROSTER and CALL IN:
 - The staff on duty are those of the shifts that cover the whole period. The open lanes never need
   more, and nobody is left waiting while they could open another of the checkpoint's lanes.
-- The count is the smallest that meets the target in the model, or else is all that the staff can
-  open, and just then is the period marked. It's short of staff exactly when it's marked with a lane
-  shut.
+- The lane count is the smallest that meets the target in the model. A period is marked over capacity
+  exactly when the staff can't open enough lanes for that, and then they open all that they can. It's
+  short of staff exactly when it's marked with a lane shut.
 - By the end of each period, everyone who has arrived has been served or is still waiting.
 - A queue clears in no time exactly when it's empty, and never clears exactly when the rest of the
   day serves fewer than are in it.
-- Adding the CALL IN shifts gives exactly the new plan, with no period short of staff. Nobody is
-  called in for a period that already has the new plan's staff. Both hold with any longest shift.
-- No CALL IN shift is longer than the limit, and a run is split only where another period would pass
-  it. Each shift has the largest shortfall of its own periods.
-- The limit never has more people called in for a period than there would be without it.
+- Adding the CALL IN shifts gives exactly the NEW table, with no period short of staff. Nobody is
+  called in for a period that already has the NEW table's staff. Both hold with any longest shift.
+- Each CALL IN shift has enough staff for the largest shortfall of its own periods. That it has no
+  more than that is only tested.
+- No CALL IN shift is longer than `--longest-shift`, and a run is split only where another quarter
+  hour would make the shift too long.
+- That limit never has more people called in for a period than there would be without it.
 
-**Where the proofs stop.** "The model" in a claim is the code's own formula, so a slip in it could
-leave the claims true, even one that marked every period with passengers. The proofs start from the
-arrivals, the shifts and the settings, and end before the report is laid out. They say nothing about
-what the C module works out.
+**Where the proofs stop.** "The model" in these rules is the formula as it's coded. A mistake in it
+could leave them all true, even one that marked every period with passengers as over capacity. The
+proofs start from the arrivals, the shifts and the settings, and end before the report is laid out.
+They say nothing about what the C module works out. They cover any run that finishes, but don't rule
+out a crash, except in the search for a lane count.
 
 **Checked on every run,** which stops with exit code 101 if one fails:
 - The C module's arrivals add up to the schedule's passengers.
