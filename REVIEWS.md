@@ -37,3 +37,47 @@ Each follows the rules as they're written, but could hurt a user. The worst is f
 
 A CALL IN shift of more than 2147483647 staff is refused when it's pasted into a roster, as README.md
 says. No real checkpoint could meet that.
+
+## 2027-01-08, at 2918f6c
+**No bug found.** This review looked where the one above didn't.
+
+### What I tried
+- 6,000 random days with up to 70 lanes, against a separate model that wraps its factorials at 32
+  bits. Every row of OLD, NEW, CHANGES and TOTALS agreed, and so did the closing lines. Each of the
+  five numerical failures came up over 1,500 times.
+- Input built from a known answer: 864 targets that tie exactly with the formula, and 1,744 waits
+  that equal the carried queue's time or are a microsecond short of it. All got the right lanes.
+- Changing one thing at a time. More lanes, a higher rate, a longer wait or a lower target never
+  marked more periods of the sample. In 1,500 rosters, another shift never left more people waiting.
+  Three times it added a minute to a "clears in", which goes by the lanes that open later.
+- Both samples cut short at every byte, a file replaced while in use, a pipe that stalls for 70 s,
+  60 runs at once, odd file names, and the program run through a link or without main.foreign.
+- Cells that resemble a count or a time, such as `1,200`, `1.200`, `9.30`, `09:00+02:00` and a row of
+  totals. Each was refused, with its line. Three million rows under capital headings took 1.5 s, and
+  200,000 columns took 4 s.
+
+### Gaps for the owner to decide
+No written rule forbids these, but each gives a report with exit code 0 and no warning. The worst is
+first.
+
+1. **A second `--roster` replaces the first.** README.md speaks of adding `05:30,07:00,64` to the
+   sample roster. With that shift in extra.csv, `sample/morning.csv --roster sample/shifts.csv
+   --roster extra.csv` uses extra.csv alone, and calls in 116 people from 03:30 to 09:45. With all
+   four shifts in one file, it calls in nobody. The first file needn't even exist, and the report
+   doesn't name the one that it used. A second schedule is refused.
+2. **Ditto marks in an ignored column can swallow rows.** Under `departure,passengers,gate`, the rows
+   `09:00,300,A1`, `09:10,300,"`, `09:20,300,"` and `09:30,300,B2` give 900 passengers, not 1200. By
+   CSV's rules, the two marks enclose one cell. A roster loses shifts in the same way. It takes a
+   file typed by hand, since a spreadsheet would quote the marks.
+3. **A schedule of several days is planned as one.** Under `date,departure,passengers,status`, the
+   rows `2027-01-08,09:00,4000,` and `2027-01-09,09:00,4000,cancelled` give one morning of 8000, with
+   three periods over capacity. NOTES.md says that other columns are ignored.
+4. **A file cut short can pass for a whole one.** Without its last two bytes, sample/shifts.csv ends
+   in a shift of 3 and not 39, and CALL IN asks for 81 people in place of 64. The only sign is the
+   missing line ending, which CSV allows.
+5. **`--target 0.95` means 0.95%.** Someone who meant 95% gets a likely-looking table for the sample,
+   with 307 lane quarter hours in place of 311, but 04:00 is 41.7% on time and isn't marked. The
+   report's first line does say 0.95%.
+
+NOTES.md says that rounding can count as a numerical failure. It does, with one flight of 16 and
+`--rate 16384 --wait 0s --target 99.926757813`, but I found no everyday setting that shows it.
