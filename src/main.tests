@@ -505,6 +505,48 @@ test "a roster may run from the evening before, with gaps" with scenarios {
   })
 }
 
+test "a handover inside a period leaves everyone on duty" with scenarios {
+  with_tool(() => {
+    parts = roster_parts("", morning_flights, "start,end,staff\n03:00,06:10,180\n06:10,12:00,180\n")
+    expect rows_for("06:00", parts) == ["06:00 180 0 1397 1350 47 36 180 - 1m OVER CAPACITY"]
+    expect parts.contains("CALL IN: nobody")
+    expect parts.ends_with("Staff quarter hours: 6480 on duty = 1562 on lanes + 4918 spare\n")
+    expect parts == roster_parts("", morning_flights, "start,end,staff\n03:00,12:00,180\n")
+  })
+}
+
+test "a period has the staff of its thinnest minute, so a gap of one minute counts" with scenarios {
+  with_tool(() => {
+    shifts = "start,end,staff\n05:00,06:10,20\n06:10,06:40,16\n06:35,07:05,20\n"
+      + "07:06,07:35,20\n07:35,07:40,10\n07:40:30,09:00,20\n"
+    expect roster_parts("", "departure,passengers\n09:00,600\n", shifts) == """
+      ROSTER: the new formula, with only the lanes that the staff on duty can open
+      period  on duty  carried in  arrive  served  waiting  lanes  staff  on time  clears in
+      06:00        16           0      12      12        0      1      6    99.9%         0m
+      06:15        16           0      30      30        0      2     10    99.9%         0m
+      06:30        16           0      54      54        0      2     10    99.9%         0m
+      06:45        20           0      84      84        0      3     16    99.9%         0m
+      07:00         0           0     108       0      108      0      0        -        11m  OVER CAPACITY, short of staff
+      07:15        20         108     114     150       72      4     20        -        15m  OVER CAPACITY, short of staff
+      07:30        10          72      96      75       93      2     10        -        10m  OVER CAPACITY, short of staff
+      07:45        20          93      60     150        3      4     20        -         1m  OVER CAPACITY, short of staff
+      08:00        20           3      30      33        0      2     10    99.9%         0m
+      08:15        20           0      12      12        0      1      6    99.9%         0m
+
+      CALL IN: further shifts that would staff the new table
+      start    end  staff
+      07:00  07:15     20
+      07:30  07:45      6
+
+      Roster passengers: 600 arrived = 600 served + 0 still waiting
+      Periods short of staff: 4
+      Slowest queue to clear: 15m, left by 07:15
+      Staff quarter hours: 278 on duty = 108 on lanes + 170 spare
+
+      """
+  })
+}
+
 test "a queue that outlasts the last shift never clears" with scenarios {
   with_tool(() => {
     shifts = "start,end,staff\n20:00,23:00,10\n"
