@@ -419,6 +419,24 @@ test "pasting the CALL IN shifts into a roster gives the NEW table" (
   })
 }
 
+type Minutes = Int where 1 <= it <= 90
+type MorningMinute = Int where 300 <= it <= 540
+
+test "cutting shifts in two never changes the report" (
+  rostered: List<(MorningMinute, Minutes, Minutes, Few)>,
+) with scenarios {
+  var whole = "start,end,staff\n", halves = "start,end,staff\n"
+  for (handover, before, after, staff) in rostered {
+    times = [handover - before, handover, handover + after].map(minute => day.time_text(minute))
+    whole.add("{times[0]},{times[2]},{staff}\n")
+    halves.add("{times[0]},{times[1]},{staff}\n{times[1]},{times[2]},{staff}\n")
+  }
+
+  with_tool(() => {
+    expect roster_parts("", one_flight, halves) == roster_parts("", one_flight, whole)
+  })
+}
+
 const morning_shifts: [u8] = embed "../sample/shifts.csv"
 const shifts_report: [u8] = embed "../sample/shifts.txt"
 

@@ -22,8 +22,19 @@ pub spec fn spans(shift: Shift, period: Int) -> Bool {
   shift.start <= 15 * period - 180 and 15 * period - 165 <= shift.end
 }
 
+// A shift is present from its start until just before its end.
+pub spec fn present(shifts: [Shift], minute: Int) -> Int {
+  claim result >= 0
+
+  shifts.sum(shift => if shift.start <= minute < shift.end { shift.staff } else { 0 })
+}
+
 pub fn on_duty(shifts: [Shift], period: Size) -> Int {
   claim result == rostered(shifts, period)
+
+  // Nobody is counted who isn't there, and nobody is lost: some minute has just this many.
+  claim every minute in 15 * period - 180..15 * period - 165 { result <= present(shifts, minute) }
+  claim any minute in 15 * period - 180..15 * period - 165 { result == present(shifts, minute) }
 
   shifts.sum(shift => if shift.covers(period) { shift.staff } else { 0 })
 }
