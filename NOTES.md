@@ -19,6 +19,8 @@ None.
    period short of staff.
 10. No CALL IN shift is longer than `--longest-shift`.
 11. That limit never has more people called in for a period than there would be without it.
+12. A period never counts more staff than are present in any of its minutes, and cutting a shift in
+    two at any minute never changes the report.
 
 ## Other rules
 - The show-up curve in legacy/ and the defaults that `--help` lists are the figures to use. All but
@@ -59,5 +61,4 @@ None.
   can be short of staff and have no CALL IN shift, if an earlier shift would prevent its queue.
 - A CALL IN shift of more than 2147483647 staff is one row, with the true figure.
 - `--longest-shift` is rounded down to whole quarter hours, so `100m` gives shifts of 90 minutes.
-  Shifts that met inside a period would leave it uncovered, against rule 9.
 - A bad `--longest-shift` is refused before either file is read, even on a day with no passengers.

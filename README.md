@@ -49,8 +49,11 @@ That prints the usual report, and then [sample/shifts.txt](sample/shifts.txt). T
 
 Headings and times are written as in the schedule. `-1d` after a time means the day before, and an end
 may be `24:00`. A shift must end after it starts, so a night shift is `22:00-1d,06:00`. Staff is a
-whole number from 0 to 2147483647. A shift is on duty only in the periods that it covers wholly, and
-overlapping shifts add up. Either file may be `-`, but not both.
+whole number from 0 to 2147483647. Either file may be `-`, but not both.
+
+A period's staff on duty are the fewest present in any of its minutes, adding up all shifts. A shift
+is present from its start until just before its end. So a handover at 06:10 loses nobody, and a gap
+of one minute counts.
 
 - **ROSTER** plans the day again, with its own queue and only the lanes that the staff on duty can
   open. A period that's over capacity is also `short of staff` if a lane had to stay shut.
@@ -118,8 +121,9 @@ queue adds are put down to backlog.
   capacity. That never happens when nobody was carried in.
 
 **Proved** of ROSTER and CALL IN:
-- The staff on duty are those of the shifts that cover the whole period. The open lanes never need
-  more, and nobody is left waiting while they could open another of the checkpoint's lanes.
+- The staff on duty are the fewest present in any minute of the period, and cutting a shift in two
+  never changes them. The open lanes never need more, and nobody is left waiting while they could
+  open another of the checkpoint's lanes.
 - The lane count is the smallest that meets the target in the model. A period is marked over capacity
   exactly when the staff can't open enough lanes for that, and then they open all that they can. It's
   short of staff exactly when it's marked with a lane shut.

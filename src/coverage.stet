@@ -2,7 +2,7 @@
 import ./checkpoint { Checkpoint, HourlyRate }
 import ./day
 import ./plan { Step }
-import ./roster { Shift, rostered, spans }
+import ./roster { Shift, rostered, spanning, spans }
 import ./schedule { Passengers }
 
 pub data RosterPeriod {
@@ -66,8 +66,8 @@ pub fn plan_roster(
         == (result[at + 1..].sum(later => later.step.served) < period.step.waiting)
   }
 
-  on_duty = List.filled_by(arrivals.size, period => roster.on_duty(shifts, period))
-  available = on_duty.map(staff => checkpoint.lanes_staffed_by(staff))
+  on_duty = roster.on_duty(shifts)
+  available = on_duty[..arrivals.size].map(staff => checkpoint.lanes_staffed_by(staff))
   steps = plan.plan_within(checkpoint, arrivals, available)
   List.filled_by(steps.size, at => RosterPeriod {
     index: at,
@@ -113,12 +113,12 @@ pub fn call_in(
   longest: ShiftLimit?,
 ) -> List<Shift> {
   claim every at, step in wanted {
-    rostered(shifts, at) + rostered(result, at) >= checkpoint.paired_staff(step.choice.lanes)
+    rostered(shifts, at) + spanning(result, at) >= checkpoint.paired_staff(step.choice.lanes)
   }
 
   // Nobody is called in for a period that already has enough.
   claim every at, step in wanted {
-    rostered(result, at) == 0 or rostered(shifts, at) < checkpoint.paired_staff(step.choice.lanes)
+    spanning(result, at) == 0 or rostered(shifts, at) < checkpoint.paired_staff(step.choice.lanes)
   }
 
   claim every shift in result { is_within(shift.end - shift.start, longest) }
@@ -127,9 +127,8 @@ pub fn call_in(
 }
 
 fn find_shortfalls(checkpoint: Checkpoint, wanted: [Step], shifts: [Shift]) -> List<Int> {
-  List.filled_by(wanted.size, at => {
-    checkpoint.paired_staff(wanted[at].choice.lanes) - roster.on_duty(shifts, at)
-  })
+  on_duty = roster.on_duty(shifts)
+  List.filled_by(wanted.size, at => checkpoint.paired_staff(wanted[at].choice.lanes) - on_duty[at])
 }
 
 // Covers each unbroken run of periods that have a shortfall with shifts of whole periods. Each is
@@ -137,7 +136,7 @@ fn find_shortfalls(checkpoint: Checkpoint, wanted: [Step], shifts: [Shift]) -> L
 fn shifts_to_cover(shortfalls: [Int], longest: ShiftLimit?) -> List<Shift> {
   require shortfalls.size <= day.period_count
   claim every at, shortfall in shortfalls {
-    if shortfall > 0 { rostered(result, at) >= shortfall } else { rostered(result, at) == 0 }
+    if shortfall > 0 { spanning(result, at) >= shortfall } else { spanning(result, at) == 0 }
   }
 
   // Each shift is made of whole periods, and is no longer than the limit.
@@ -166,14 +165,14 @@ fn shifts_to_cover(shortfalls: [Int], longest: ShiftLimit?) -> List<Shift> {
   // With no limit, the same number are called in all through a run.
   claim every at in 1..shortfalls.size {
     if longest is none and shortfalls[at - 1] > 0 and shortfalls[at] > 0 {
-      rostered(result, at - 1) == rostered(result, at)
+      spanning(result, at - 1) == spanning(result, at)
     }
   }
 
   // Everyone who's called in for a period is on one shift.
   claim every at in 0..shortfalls.size {
-    rostered(result, at) == 0
-      or any shift in result { spans(shift, at) and shift.staff == rostered(result, at) }
+    spanning(result, at) == 0
+      or any shift in result { spans(shift, at) and shift.staff == spanning(result, at) }
   }
 
   var shifts = List<Shift>()
@@ -182,9 +181,9 @@ fn shifts_to_cover(shortfalls: [Int], longest: ShiftLimit?) -> List<Shift> {
     invariant every shift in shifts { shift.start < shift.end <= day.start_minute(at) }
     invariant every done in 0..at {
       if shortfalls[done] > 0 {
-        rostered(shifts, done) >= shortfalls[done]
+        spanning(shifts, done) >= shortfalls[done]
       } else {
-        rostered(shifts, done) == 0
+        spanning(shifts, done) == 0
       }
     }
 
@@ -234,6 +233,8 @@ pub proof fn calling_in_is_enough(
 
   prove every at, step in wanted {
     checkpoint.paired_staff(step.choice.lanes) <= periods[at].on_duty
+  } by {
+    roster.spanning_shifts_add(shifts, call_in(checkpoint, wanted, shifts, longest), at)
   }
 
   prove every at, step in wanted { step.choice.lanes <= available[at] <= checkpoint.lanes }
@@ -253,18 +254,18 @@ pub proof fn a_limit_calls_in_no_more(
   require limited == call_in(checkpoint, wanted, shifts, longest)
   require unlimited == call_in(checkpoint, wanted, shifts, none)
   require period < wanted.size
-  claim rostered(limited, period) <= rostered(unlimited, period)
+  claim spanning(limited, period) <= spanning(unlimited, period)
 
   shortfalls = find_shortfalls(checkpoint, wanted, shifts)
   prove limited == shifts_to_cover(shortfalls, longest)
   prove unlimited == shifts_to_cover(shortfalls, none)
-  if rostered(limited, period) == 0 { return }
+  if spanning(limited, period) == 0 { return }
 
   // The period's shift lies inside one run, and has the shortfall of one of its periods.
-  staff = rostered(limited, period)
+  staff = spanning(limited, period)
   shift = limited.first_where(each => spans(each, period) and each.staff == staff) else return
   prove every at, shortfall in shortfalls {
-    if spans(shift, at) { shortfall <= rostered(unlimited, period) }
+    if spans(shift, at) { shortfall <= spanning(unlimited, period) }
   } by {
     level_through_a_run(shortfalls, unlimited, min(period, at), max(period, at))
   }
@@ -274,12 +275,12 @@ proof fn level_through_a_run(shortfalls: [Int], unlimited: [Shift], first: Int, 
   require 0 <= first <= last < shortfalls.size
   require every at in 1..shortfalls.size {
     if shortfalls[at - 1] > 0 and shortfalls[at] > 0 {
-      rostered(unlimited, at - 1) == rostered(unlimited, at)
+      spanning(unlimited, at - 1) == spanning(unlimited, at)
     }
   }
 
   require every at in first..=last { shortfalls[at] > 0 }
-  claim rostered(unlimited, first) == rostered(unlimited, last)
+  claim spanning(unlimited, first) == spanning(unlimited, last)
 
   if first < last { level_through_a_run(shortfalls, unlimited, first, last - 1) }
 }
