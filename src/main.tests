@@ -746,3 +746,29 @@ test "the help lists the limit" with scenarios {
     expect run_command("--help").stdout.contains("--longest-shift TIME")
   })
 }
+
+test "a second roster is refused, and doesn't replace the first" with scenarios {
+  with_tool(() => {
+    scenarios.write_file("shifts.csv", morning_shifts)
+    scenarios.write_file("extra.csv", "start,end,staff\n05:30,07:00,64\n")
+    expect run_command("- --roster shifts.csv --roster extra.csv", input: morning_flights)
+      == CommandResult { exit_code: 2, stderr: "lanes: --roster was given twice (see --help)\n" }
+  })
+}
+
+test "any option that's given twice is refused by name, even with the same value" with scenarios {
+  (name, value) = each(
+    ("--roster", "-"),
+    ("--longest-shift", "8h"),
+    ("--lanes", "36"),
+    ("--rate", "150"),
+    ("--wait", "5m"),
+    ("--target", "95"),
+    ("--lane-staff", "4"),
+    ("--pair-staff", "2"),
+  )
+  with_tool(() => {
+    expect run_command("{name} {value} flights.csv {name}={value}")
+      == CommandResult { exit_code: 2, stderr: "lanes: {name} was given twice (see --help)\n" }
+  })
+}
