@@ -13,7 +13,8 @@ needs the folder main.foreign beside it.
 
 The input is CSV with the columns `departure` and `passengers`, or `-` for standard input. The two
 headings may have any mix of capitals. A departure is H:MM or HH:MM on the 24-hour clock, and any
-seconds are ignored. `--help` lists the options for lanes, screening rate, target and staff.
+seconds are ignored. `--help` lists the options for lanes, screening rate, target and staff. An
+option that takes a value is refused if it's given twice, so all the shifts go in one roster.
 
 In this example, overflow leaves the old table a lane short at 07:15:
 

@@ -32,7 +32,7 @@ fn read_text(file: cli.FileOrDash) -> Text {
 }
 
 fn main() -> u8 {
-  options = cli.read<Options>("lanes") catch e { return cli.report(e) }
+  options = cli.read<Options>("lanes", reject_repeats: true) catch e { return cli.report(e) }
   if options.roster is some(file) and file.path() is none and options.flights.path() is none {
     return report_error(2, "the flights and the roster can't both be standard input")
   }
