@@ -772,3 +772,51 @@ test "any option that's given twice is refused by name, even with the same value
       == CommandResult { exit_code: 2, stderr: "lanes: {name} was given twice (see --help)\n" }
   })
 }
+
+const early_note = "Note: periods before 00:00 leave out passengers for the previous day's flights"
+const late_note = "Note: periods from 21:00 leave out passengers for the next day's flights"
+
+// Returns the lines between "Periods over capacity" and any roster.
+fn notes(options: Str, flight_rows: Str) -> List<Text> {
+  output = run_command("- {options}", input: "departure,passengers\n{flight_rows}\n").stdout
+  rest = output.cut_text("Periods over capacity").1 else panic("no report")
+  rest.cut_text("\nROSTER").0.lines()[1..].map(line => copy line)
+}
+
+test "each side of a rush around midnight says what it leaves out" with scenarios {
+  with_tool(() => {
+    expect notes("", "23:45,5000") == [late_note]
+    expect notes("", "00:15,5000") == [early_note]
+  })
+}
+
+test "one row before 00:00 or from 21:00 is enough for its note" with scenarios {
+  with_tool(() => {
+    expect notes("", "02:59,100\n21:45,100") == [early_note, late_note]
+    expect notes("", "03:00,100\n21:44,100").is_empty()
+    expect notes("", "00:00,0\n12:00,100\n23:59,0").is_empty()
+  })
+}
+
+test "a queue that's carried into 21:00 gets the note" with scenarios {
+  with_tool(() => {
+    // From 12:00, one lane serves one passenger in each of the 36 periods before 21:00.
+    expect notes("--lanes 1 --rate 4", "15:00,36").is_empty()
+    expect notes("--lanes 1 --rate 4", "15:00,37") == [late_note]
+  })
+}
+
+test "the notes come before a roster, and don't go by its queue" with scenarios {
+  with_tool(() => {
+    scenarios.write_file("shifts.csv", "start,end,staff\n")
+    for flight in ["01:30,300", "01:00,600"] {
+      expect notes("--roster shifts.csv", flight) == [early_note]
+    }
+
+    for flight in ["23:50,900", "22:00,400", "23:45,900"] {
+      expect notes("--roster shifts.csv", flight) == [late_note]
+    }
+
+    expect notes("--roster shifts.csv", "09:00,600").is_empty()
+  })
+}
