@@ -820,3 +820,24 @@ test "the notes come before a roster, and don't go by its queue" with scenarios 
     expect notes("--roster shifts.csv", "09:00,600").is_empty()
   })
 }
+
+test "a report has a note for just the days whose hours its NEW table shares" (
+  flights: List<(time.TimeOfDay, Crowd)>,
+  lanes: Few,
+) with scenarios {
+  var rows = "12:00,1"
+  for (departure, passengers) in flights { rows.add("\n{departure},{passengers}") }
+  with_tool(() => {
+    output = run_command("- --lanes {lanes}", input: "departure,passengers\n{rows}").stdout
+    var wanted = List<Text>()
+    for row in table_rows(output, "NEW") {
+      if row[0].ends_with("-1d") {
+        wanted.push_unique(early_note)
+      } else if row[0] >= "21:00" {
+        wanted.push_unique(late_note)
+      }
+    }
+
+    expect notes("--lanes {lanes}", rows) == wanted
+  })
+}

@@ -133,6 +133,18 @@ fn plain_sections(checkpoint: Checkpoint, arrivals: [Passengers]) -> List<List<T
     "Periods over capacity: {old_over} old, {new_over} new",
   ])
 
+  for period in periods {
+    if period.time.ends_with("-1d") {
+      sections[4].push_unique(
+        "Note: periods before 00:00 leave out passengers for the previous day's flights"
+      )
+    } else if period.time >= "21:00" {
+      sections[4].push_unique(
+        "Note: periods from 21:00 leave out passengers for the next day's flights"
+      )
+    }
+  }
+
   sections
 }
 
