@@ -38,6 +38,12 @@ can't clear the carried queue within the target's wait, or leave anyone waiting 
 **Real waits just after a long overload can be worse than shown,** because the carried queue is
 worked out from average rates.
 
+**A schedule is one day's flights.** Every row is taken as a flight of that day, whatever a date or
+status column says. So periods before 00:00 leave out passengers for the previous day's flights, and
+periods from 21:00 leave out those for the next day's. A rush around midnight can be over capacity
+though neither day's report marks it. If the NEW table has rows at either end, a note after "Periods
+over capacity" says what they leave out.
+
 ## Checking a roster
     tmp/main sample/morning.csv --roster sample/shifts.csv
 

@@ -15,6 +15,10 @@ pub type Minute = Int where -minutes_in_24_hours <= it <= minutes_in_24_hours
 pub fn start_minute(period: Size) -> Int { (period - evening_periods) * minutes_per_period }
 pub fn end_minute(period: Size) -> Int { start_minute(period) + minutes_per_period }
 
+// A day's evening is also the start of the next day's plan.
+pub fn overlaps_previous_day(period: Size) -> Bool { period < evening_periods }
+pub fn overlaps_next_day(period: Size) -> Bool { period >= periods_in_24_hours }
+
 // Returns a time as HH:MM, with "-1d" after it if it's on the day before.
 pub fn time_text(minute: Minute) -> Text {
   (on_clock, suffix) = if minute < 0 { (minute + minutes_in_24_hours, "-1d") } else { (minute, "") }

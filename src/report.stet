@@ -16,7 +16,7 @@ pub fn render(checkpoint: Checkpoint, whole_day: [Period]) -> Text {
     new_table(periods),
     changes_table(periods),
     totals_table(periods),
-    summary(periods),
+    summary(periods) + notes(periods),
   ].join("\n")
 }
 
@@ -161,6 +161,20 @@ fn summary(periods: [Period]) -> Text {
     Periods over capacity: {old_over} old, {new_over} new
 
     """
+}
+
+// One schedule can't tell what the neighbouring days hold.
+fn notes(periods: [Period]) -> Text {
+  var text = ""
+  if periods.any(period => day.overlaps_previous_day(period.index)) {
+    text.add("Note: periods before 00:00 leave out passengers for the previous day's flights\n")
+  }
+
+  if periods.any(period => day.overlaps_next_day(period.index)) {
+    text.add("Note: periods from 21:00 leave out passengers for the next day's flights\n")
+  }
+
+  text
 }
 
 fn roster_table(periods: [RosterPeriod]) -> Text {
