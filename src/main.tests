@@ -841,3 +841,22 @@ test "a report has a note for just the days whose hours its NEW table shares" (
     expect notes("--lanes {lanes}", rows) == wanted
   })
 }
+
+const ditto_message = "a quote that looks like a ditto mark would swallow the rows after it"
+
+test "ditto marks in a schedule are refused with their line" with scenarios {
+  flights = "departure,passengers,gate\n09:00,300,A1\n09:10,300,\"\n09:20,300,\"\n09:30,300,B2\n"
+  with_tool(() => {
+    expect run_command("-", input: flights)
+      == CommandResult { exit_code: 1, stderr: "lanes: {ditto_message}, on line 3\n" }
+  })
+}
+
+test "ditto marks in a roster are refused as the roster's" with scenarios {
+  shifts = "team,start,end,staff\r\nA,05:00,09:00,6\r\nB,06:00,09:00,4\r\n"
+    + "\" ,06:30,08:00,6\r\n\",07:00,08:00,4\r\n"
+  with_tool(() => {
+    expect run_command("flights.csv --roster -", input: shifts)
+      == CommandResult { exit_code: 1, stderr: "lanes: roster: {ditto_message}, on line 4\n" }
+  })
+}
