@@ -1,7 +1,8 @@
 # Notes
 
 ## Open questions
-None.
+- Should a tab count among the "spaces" after a ditto mark? For now it doesn't, so a mark that's
+  followed by a tab can still swallow rows.
 
 ## Rules that must always hold
 1. Every passenger on a flight arrives at the checkpoint once, and every table uses the same arrivals.
@@ -48,6 +49,9 @@ None.
 - A schedule needs exactly one `departure` column and one `passengers` column, so `passengers`
   beside `Passengers` is refused. Others are ignored, whatever they're called. A repeated row is
   another flight.
+- The rule on ditto marks covers the headings too. A line ends in LF or CR LF, and not in a lone CR.
+- A ditto mark is reported ahead of a file's other faults, except one on an earlier line, or broken
+  quoting or a lone CR in the row that the marks make.
 - A day's passengers, the lanes and the rate have to fit in the old module's 32-bit int, and each
   staff option in 16 bits. The rate is at least 4, which is one passenger a period.
 - A roster's seconds are dropped before anything else, so a shift from `06:00:45` covers the 06:00

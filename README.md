@@ -16,6 +16,11 @@ headings may have any mix of capitals. A departure is H:MM or HH:MM on the 24-ho
 seconds are ignored. `--help` lists the options for lanes, screening rate, target and staff. An
 option that takes a value is refused if it's given twice, so all the shifts go in one roster.
 
+Two ditto marks (`"`) would make one cell of the rows between them. So a quoted cell is refused if it
+both runs over more than one line and begins, after any spaces, with a comma or a line ending. That
+goes for any column of a schedule or a roster, and the message gives the line where the row starts.
+Other quoted cells, such as a note of two lines, are read as usual.
+
 In this example, overflow leaves the old table a lane short at 07:15:
 
     printf 'departure,passengers\n09:00,6700\n' | tmp/main -

@@ -2,7 +2,49 @@
 // and the others are ignored.
 import csv
 
+pub data DittoMark { line: Size }
+
+pub DittoMark is Shown {
+  fn text(self) -> LogLine {
+    "a quote that looks like a ditto mark would swallow the rows after it, on line {@line}"
+  }
+}
+
 pub fn parse<Row: csv.Csv + Owned>(text: Str) -> List<Row> {
+  ditto = find_ditto_mark(text) else return read_rows<Row>(text)
+
+  // A fault on an earlier line is reported first.
+  _ = read_rows<Row>(text) catch e {
+    line = match e {
+      csv.ParseError(fault) => Int(fault.line)
+      csv.RecordError(fault) => fault.line
+    }
+
+    if line < ditto.line { fail e }
+  }
+
+  fail ditto
+}
+
+// Stops at any invalid CSV, which `read_rows` reports.
+fn find_ditto_mark(text: Str) -> DittoMark? {
+  if not text.has('"') { return none }  // This spares most files a second reading.
+
+  var rows = csv.reader(text, ',')
+  while (rows.next() catch csv.ParseError(_) { false }) {
+    if rows.row.any(cell => is_between_ditto_marks(cell)) { return DittoMark { line: rows.line } }
+  }
+
+  none
+}
+
+// To CSV, two ditto marks enclose one cell, which begins with whatever ended the first mark's cell.
+// Only a quoted cell can hold a line ending.
+fn is_between_ditto_marks(cell: Str) -> Bool {
+  cell.has('\n') and [",", "\n", "\r\n"].any(end => cell.trim_chars(" ").starts_with(end))
+}
+
+fn read_rows<Row: csv.Csv + Owned>(text: Str) -> List<Row> {
   changes = heading_changes(text, csv.column_names<Row>())
   if changes.is_empty() { return decode<Row>(text) }
 
