@@ -860,3 +860,23 @@ test "ditto marks in a roster are refused as the roster's" with scenarios {
       == CommandResult { exit_code: 1, stderr: "lanes: roster: {ditto_message}, on line 4\n" }
   })
 }
+
+const low_target_error =
+  "lanes: --target: is a percentage, such as 95, and must be at least 1 (see --help)\n"
+
+test "a target of 0.95 is refused, and not taken for under one percent" with scenarios {
+  with_tool(() => {
+    expect run_command("- --target 0.95", input: "departure,passengers\n09:00,600\n")
+      == CommandResult { exit_code: 2, stderr: low_target_error }
+  })
+}
+
+test "a target of exactly 1 is allowed, and so are quoted notes" with scenarios {
+  flights = "departure,passengers,note\n03:00,100,\"charter,\nlate gate\"\n"
+    + "12:00,100,\", see above\"\n21:44,100,\"\"\n"
+  with_tool(() => {
+    output = run_command("- --target 1", input: flights).stdout
+    expect output.starts_with("Target: 1% ") and output.contains("Passengers: 300 arrived")
+    expect output.ends_with("Periods over capacity: 0 old, 0 new\n")
+  })
+}
