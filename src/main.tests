@@ -880,3 +880,23 @@ test "a target of exactly 1 is allowed, and so are quoted notes" with scenarios 
     expect output.ends_with("Periods over capacity: 0 old, 0 new\n")
   })
 }
+
+type Billionths = Int where 0 <= it <= 999_999_999
+
+test "a target is accepted just from 1 to below 100" (fraction: Billionths) with scenarios {
+  with_tool(() => {
+    for whole in [-1, 0, 1, 99, 100] {
+      outcome = run_command("flights.csv --target {whole}.{fraction.zero_pad(9)}")
+      if whole < 1 {
+        expect outcome == CommandResult { exit_code: 2, stderr: low_target_error }
+      } else if whole < 100 {
+        expect outcome.exit_code == 0 and outcome.stdout.starts_with("Target: {whole}")
+      } else {
+        expect outcome == CommandResult {
+          exit_code: 2,
+          stderr: "lanes: --target: must be above 0 and below 100 (see --help)\n",
+        }
+      }
+    }
+  })
+}
