@@ -15,6 +15,7 @@ The input is CSV with the columns `departure` and `passengers`, or `-` for stand
 headings may have any mix of capitals. A departure is H:MM or HH:MM on the 24-hour clock, and any
 seconds are ignored. `--help` lists the options for lanes, screening rate, target and staff. An
 option that takes a value is refused if it's given twice, so all the shifts go in one roster.
+`--target` is a percentage, such as 95, and has to be at least 1 and below 100.
 
 Two ditto marks (`"`) would make one cell of the rows between them. So a quoted cell is refused if it
 both runs over more than one line and begins, after any spaces, with a comma or a line ending. That

@@ -11,8 +11,12 @@ pub type HourlyRate = Int where day.periods_per_hour <= it <= max_count
 // legacy.c depends on the number of places.
 pub type Percent = Decimal(9)
 
-// With random arrivals, no number of lanes gets everyone through on time.
-pub type Target = Percent where 0 < it < 100, "must be above 0 and below 100"
+// Someone who writes 0.95 means 95%. With random arrivals, no number of lanes gets everyone through
+// on time.
+pub type Target = Percent
+  where it >= 1, "is a percentage, such as 95, and must be at least 1",
+    it < 100, "must be above 0 and below 100"
+
 pub type Wait = Duration where it >= 0s, "can't be negative"
 
 pub data Checkpoint {

@@ -50,7 +50,7 @@ test "while the factorials fit, the two formulas agree" (
 }
 
 type Rate = Int where 4 <= it <= 400
-type Tenths = Int where 1 <= it <= 999
+type Tenths = Int where 10 <= it <= 999
 
 test "while the factorials fit, the two formulas agree under any settings" (
   lanes: SafeLanes,

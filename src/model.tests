@@ -13,8 +13,8 @@ test "using every lane is over capacity only if that falls short" {
 }
 
 test "lanes that only just match the arrivals don't meet any target" {
-  expect recommend(Checkpoint { wait: 24h, target: 0.000000001 }, Demand { arrivals: 75 }).lanes
-    == 3
+  expect recommend(Checkpoint { wait: 24h, target: 1 }, Demand { arrivals: 75 }).lanes == 3
+  expect recommend(Checkpoint { lanes: 2, wait: 24h }, Demand { arrivals: 75 }).on_time == 0
 }
 
 test "an exact tie with the target meets it" {
