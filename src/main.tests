@@ -913,3 +913,16 @@ test "the help gives the default target as 95, and a roster's dash as input" wit
     ]
   })
 }
+
+test "the help gives each default as the report does, and offers no file for output"
+    with scenarios {
+  with_tool(() => {
+    heading = run_command("flights.csv").stdout.cut_text("\n\n").0.replace("%", "")
+    for line in run_command("--help").stdout.lines() {
+      expect not line.contains("output")
+      if line.strip_suffix(" by default)") is some(rest) {
+        expect rest.cut_last('(').1 is some(value) and heading.words().has(value)
+      }
+    }
+  })
+}
