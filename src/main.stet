@@ -31,8 +31,21 @@ fn read_text(file: cli.FileOrDash) -> Text {
   io.reader_or_stdin(file.path()).read_all().utf8_lossy()
 }
 
+// The library prints every place of a decimal, and can't tell that a file is only read.
+fn reword_help(line: Str) -> Text {
+  target = Checkpoint {}.target.text()
+  line
+    .replace(target, target.without_trailing_zeros())
+    .replace("standard input or output", "standard input")
+}
+
 fn main() -> u8 {
-  options = cli.read<Options>("lanes", reject_repeats: true) catch e { return cli.report(e) }
+  options = cli.read<Options>("lanes", reject_repeats: true, prints_help: false) catch e {
+    if e.reason is not :help { return cli.report(e) }
+    for line in e.help { Console.print(reword_help("{line}")) }
+    return 0
+  }
+
   if options.roster is some(file) and file.path() is none and options.flights.path() is none {
     return report_error(2, "the flights and the roster can't both be standard input")
   }

@@ -905,8 +905,11 @@ test "the help gives the default target as 95, and a roster's dash as input" wit
   with_tool(() => {
     outcome = run_command(each("--help", "-h", "flights.csv --target 90 --help"))
     expect outcome.exit_code == 0 and outcome.stderr == ""
-    expect rows_for("  --target", outcome.stdout)
-      == ["--target PERCENT the percentage of passengers who should be on time (95 by default)"]
+    expect rows_for("  --target", outcome.stdout) == [
+      "--target PERCENT the percentage of passengers who should be on time "
+        + "(at least 1 and less than 100) (95 by default)",
+    ]
+
     expect rows_for("  --roster", outcome.stdout) == [
       "--roster FILE check these shifts: CSV with the columns start, end and staff "
         + "(- for standard input)",
