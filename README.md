@@ -168,9 +168,11 @@ out a crash, except in the search for a lane count.
 - That another lane never lowers the percentage, and that backlog never removes lanes.
 - The C module: when passengers arrive, that it's given every setting, reading its percentage, and
   that it agrees with the recurrence up to 12 lanes.
-- Reading the schedule, the roster and the options, and the exit codes.
-- Printing, including the totals. Each row of the usual report is compared with a plain model of it,
-  and the roster's parts with worked examples.
+- Reading the schedule, the roster and the options, and the exit codes. That includes refusing ditto
+  marks, a repeated option and a target below 1.
+- Printing, including the totals and the notes. Each row of the usual report is compared with a plain
+  model of it, and the roster's parts with worked examples.
+- That cutting a shift in two leaves the whole printed report the same.
 - The minutes that a queue takes to clear, against following each passenger.
 - That the printed CALL IN shifts can be read back as a roster's rows. One of more than 2147483647
   staff is printed as one row, and has to be split into several to go in a roster.
