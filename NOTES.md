@@ -1,33 +1,30 @@
 # Notes
 
-## Open questions
-- Should a tab count among the "spaces" after a ditto mark? For now it doesn't, so a mark that's
-  followed by a tab can still swallow rows.
-
 ## Rules that must always hold
+Rules 2 to 5 hold with or without a roster. Under one, a period's available lanes are those of the
+checkpoint's that the staff on duty can open.
+
 1. Every passenger on a flight arrives at the checkpoint once, and every table uses the same arrivals.
 2. Passengers arriving always equal those served plus those still waiting.
 3. The recommended lane count is the smallest that meets the target in the model for that period.
 4. A period is marked over capacity exactly when all available lanes fall short. Nobody is left
    waiting at the end of a period unless every available lane is open and the period is marked.
-5. Every open lane is fully staffed, and sharing never takes more staff than not sharing.
+5. Every open lane is fully staffed, so a roster's lanes never need more staff than are on duty.
+   Sharing never takes more staff than not sharing.
 6. Every difference between the tables is put down to its cause. Backlog is never blamed when nobody
    was carried in, and never changes what counts as a numerical failure.
 7. The new formula gives a real probability however many lanes there are.
-8. Rules 2 to 5 hold under a roster too. Its open lanes never need more staff than are on duty, and
-   nobody is left waiting while those staff could open another of the checkpoint's lanes.
+8. A period never counts more staff than are present in any of its minutes, and cutting a shift in
+   two at any minute never changes the report.
 9. Adding the CALL IN shifts to the roster gives exactly the NEW table's lanes and queues, with no
    period short of staff.
-10. No CALL IN shift is longer than `--longest-shift`.
-11. That limit never has more people called in for a period than there would be without it.
-12. A period never counts more staff than are present in any of its minutes, and cutting a shift in
-    two at any minute never changes the report.
+10. No CALL IN shift is longer than `--longest-shift`, and that limit never has more people called in
+    for a period than there would be without it.
 
 ## Other rules
-- The show-up curve in legacy/ and the defaults that `--help` lists are the figures to use. All but
-  the curve are options.
 - The old factorials are 32 bits wide, so they're wrong from 13 lanes, and zero from 34.
-- Passengers show up in the ten periods that start three hours before their flight's quarter hour.
+- Passengers show up in the ten periods that start three hours before their flight's quarter hour,
+  by the curve in legacy/staffing.c. No option changes that curve.
 - The day runs from 21:00 on the evening before (`21:00-1d`), with no queue, to midnight. Anyone left
   then is reported as still waiting.
 - Nobody leaves the queue. Passengers screened after their flight has gone count as served, with no
@@ -50,6 +47,7 @@
   beside `Passengers` is refused. Others are ignored, whatever they're called. A repeated row is
   another flight.
 - The rule on ditto marks covers the headings too. A line ends in LF or CR LF, and not in a lone CR.
+  A tab after a mark doesn't count as a space.
 - A ditto mark is reported ahead of a file's other faults, except one on an earlier line, or broken
   quoting or a lone CR in the row that the marks make.
 - A day's passengers, the lanes and the rate have to fit in the old module's 32-bit int, and each
@@ -60,9 +58,8 @@
   the day before. CALL IN writes the midnight that starts the day as `00:00`.
 - Any part of a shift before `21:00-1d` counts for nothing.
 - A roster with no shifts still needs its headings.
-- The schedule is read and checked before the roster, so its fault is the one that's reported.
+- The options are checked first, then the schedule and then the roster, even on a day with no
+  passengers. The first fault is the one that's reported, and no later file is read.
 - CALL IN goes by the NEW table's staff, and "short of staff" by the roster's own queue. So a period
   can be short of staff and have no CALL IN shift, if an earlier shift would prevent its queue.
 - A CALL IN shift of more than 2147483647 staff is one row, with the true figure.
-- `--longest-shift` is rounded down to whole quarter hours, so `100m` gives shifts of 90 minutes.
-- A bad `--longest-shift` is refused before either file is read, even on a day with no passengers.
