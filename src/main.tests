@@ -1,19 +1,14 @@
 // These tests run the real main, and the real C module, on a simulated machine.
 import time
 import server/scenarios { CommandResult, run_command, start_command }
+import ./command/helpers {
+  Crowd, UpTo12, column, drawn_schedule, morning_flights, morning_shifts, one_flight, report_for,
+  roster_of, roster_parts, rows_for, schedule_of, table_rows,
+}
 import ./day
 
-const one_flight = "flight,departure,passengers\nAB1,09:00,400\n"
-
-fn with_tool(scene: fn()) {
+pub fn with_tool(scene: fn()) {
   scenarios.run(main, autostart: false, files: [("flights.csv", one_flight)], scene)
-}
-
-// Returns the rows that begin with a label, in the order of their tables, with single spaces.
-fn rows_for(label: Str, output: Str) -> List<Text> {
-  output.lines()
-    .filter(line => line.starts_with("{label} "))
-    .map(line => line.words().list().join(" "))
 }
 
 test "the tables run from the first passenger to the last" with scenarios {
@@ -73,7 +68,7 @@ test "other columns may have the same name, or names that aren't UTF-8" with sce
 test "a schedule may be written as a spreadsheet saves it" with scenarios {
   saved = "Flight,Departure,PASSENGERS\r\nAB1,6:05,180\r\nAB2,6:44:59,120\r\n"
   with_tool(() => {
-    retyped = run_command("-", input: "departure,passengers\n06:05,180\n06:44,120\n").stdout
+    retyped = report_for("", "departure,passengers\n06:05,180\n06:44,120\n")
     expect run_command("-", input: saved) == CommandResult { stdout: retyped }
     expect rows_for("03:00", retyped)[0] == "03:00 4 1 6 99.9%"
   })
@@ -167,13 +162,12 @@ test "a reader that goes away ends the tool with 141" with scenarios {
 test "those left at midnight are reported as still waiting" with scenarios {
   with_tool(() => {
     // From 20:45, one lane serves one passenger in each of 13 periods.
-    output = run_command("- --lanes 1 --rate 4", input: "departure,passengers\n23:59,100").stdout
+    output = report_for("--lanes 1 --rate 4", "departure,passengers\n23:59,100")
     expect rows_for("Passengers:", output)
       == ["Passengers: 100 arrived = 13 served + 87 still waiting"]
   })
 }
 
-const morning_flights: [u8] = embed "../sample/morning.csv"
 const morning_report: [u8] = embed "../sample/morning.txt"
 
 test "the README's example prints the sample report" with scenarios {
@@ -185,7 +179,7 @@ test "the README's example prints the sample report" with scenarios {
 
 test "with a long wait, lanes stay open until the queue has gone" with scenarios {
   with_tool(() => {
-    output = run_command("- --lanes 20 --wait 30m", input: morning_flights).stdout
+    output = report_for("--lanes 20 --wait 30m", morning_flights)
     expect rows_for("08:15", output) == [
       "08:15 150 5 30 100.0%",
       "08:15 1055 150 750 455 20 100 - OVER CAPACITY",
@@ -202,7 +196,7 @@ test "with a long wait, lanes stay open until the queue has gone" with scenarios
 
 test "with the default wait, lanes stay open until the queue has gone" with scenarios {
   with_tool(() => {
-    output = run_command("-", input: morning_flights).stdout
+    output = report_for("", morning_flights)
     expect rows_for("06:30", output) == [
       "06:30 1334 36 216 NaN",
       "06:30 177 1334 1350 161 36 180 - OVER CAPACITY",
@@ -218,12 +212,12 @@ test "with the default wait, lanes stay open until the queue has gone" with scen
 
 test "serving exactly everyone meets the target, and leaving one doesn't" with scenarios {
   with_tool(() => {
-    command = "- --lanes 3 --wait 20m"
-    enough = run_command(command, input: "departure,passengers\n09:00,634\n").stdout
+    options = "--lanes 3 --wait 20m"
+    enough = report_for(options, "departure,passengers\n09:00,634\n")
     expect rows_for("07:30", enough)[1..]
       == ["07:30 11 101 112 0 3 16 99.9%", "07:30 3 0 0 3 18 16"]
 
-    one_over = run_command(command, input: "departure,passengers\n09:00,636\n").stdout
+    one_over = report_for(options, "departure,passengers\n09:00,636\n")
     expect rows_for("07:30", one_over)[1..] == [
       "07:30 11 102 112 1 3 16 - OVER CAPACITY",
       "07:30 3 0 0 3 18 16 backlog: 11 carried in, over capacity",
@@ -235,8 +229,7 @@ test "serving exactly everyone meets the target, and leaving one doesn't" with s
 
 test "a shrinking queue keeps every lane open, even after the last arrival" with scenarios {
   with_tool(() => {
-    output =
-      run_command("- --lanes 3 --wait 1h", input: "departure,passengers\n09:00,1100\n").stdout
+    output = report_for("--lanes 3 --wait 1h", "departure,passengers\n09:00,1100\n")
     expect rows_for("07:45", output)[1] == "07:45 289 110 112 287 3 16 - OVER CAPACITY"
     expect rows_for("08:30", output)[1] == "08:30 140 0 112 28 3 16 - OVER CAPACITY"
     expect rows_for("08:45", output)[1] == "08:45 28 0 28 0 1 6 100.0%"
@@ -249,25 +242,13 @@ test "a shrinking queue keeps every lane open, even after the last arrival" with
   })
 }
 
-// Returns the words in each row of the table that has this title.
-fn table_rows(output: Str, title: Str) -> List<List<Str>> {
-  section = output.split_text("\n\n").first_where(text => text.starts_with(title))
-    else panic("no such table")
-  section.lines()[2..].map(line => line.words().list())
-}
-
-fn column(output: Str, title: Str, position: Int) -> List<Int> {
-  table_rows(output, title).map(row => row[position].to_int() else panic("not a number"))
-}
-
 test "the printed tables add up, and agree with each other" (
   flights: List<(time.TimeOfDay, u16)>,
   lanes: u8,
 ) with scenarios {
-  var input = "departure,passengers\n12:00,1\n"
-  for (departure, passengers) in flights { input.add("{departure},{passengers}\n") }
+  input = drawn_schedule(flights)
   with_tool(() => {
-    output = run_command("- --lanes {lanes}", input: input).stdout
+    output = report_for("--lanes {lanes}", input)
     arrivals = column(output, "NEW", 2)
     expect arrivals == column(output, "OLD", 1)
     expect arrivals.sum() == 1 + flights.sum(flight => Int(flight.1))
@@ -289,10 +270,9 @@ test "a printed row that leaves a queue has every lane, no percentage and the ma
   lanes: u8,
   minutes: u8,
 ) with scenarios {
-  var input = "departure,passengers\n12:00,1\n"
-  for (departure, passengers) in flights { input.add("{departure},{passengers}\n") }
+  input = drawn_schedule(flights)
   with_tool(() => {
-    output = run_command("- --lanes {lanes} --wait {minutes}m", input: input).stdout
+    output = report_for("--lanes {lanes} --wait {minutes}m", input)
     for row in table_rows(output, "NEW") {
       if row[4] != "0" {
         expect row[5] == "{lanes}" and row[7..] == ["-", "OVER", "CAPACITY"]
@@ -301,21 +281,22 @@ test "a printed row that leaves a queue has every lane, no percentage and the ma
   })
 }
 
-// Returns what a roster adds, having checked that the usual report comes first.
-fn roster_parts(options: Str, flights: [u8], shifts: [u8], limit: Str = "") -> Text {
-  scenarios.write_file("shifts.csv", shifts)
-  usual = run_command("- {options}", input: flights).stdout
-  outcome = run_command("- {options} --roster shifts.csv {limit}", input: flights)
-  expect outcome.exit_code == 0 and outcome.stderr == "" and outcome.stdout.starts_with("{usual}\n")
-  outcome.stdout[usual.size + 1..]
-}
-
 test "a roster's table runs until its own queue has gone" with scenarios {
   with_tool(() => {
     rows = table_rows(roster_parts("", one_flight, "start,end,staff\n10:00,12:00,999\n"), "ROSTER")
     expect rows.size == 17
     expect rows[0].join(" ") == "06:00 0 0 8 0 8 0 0 - 226m OVER CAPACITY, short of staff"
     expect rows[16].join(" ") == "10:00 999 400 0 400 0 32 160 100.0% 0m"
+  })
+}
+
+test "either file may be standard input, or neither" with scenarios {
+  shifts = roster_of("06:00,09:00,10\n")
+  with_tool(() => {
+    scenarios.write_file("roster.csv", shifts)
+    wanted = CommandResult { stdout: report_for("", one_flight, shifts) }
+    expect run_command("flights.csv --roster -", input: shifts) == wanted
+    expect run_command("flights.csv --roster roster.csv") == wanted
   })
 }
 
@@ -380,21 +361,19 @@ test "a shortfall that's too large for one row of a roster is printed in full" w
   })
 }
 
-type Crowd = Int where 0 <= it <= 2000
-type Few = Int where 0 <= it <= 12
 type LimitMinutes = Int where 60 <= it <= 300
 
 test "pasting the CALL IN shifts into a roster gives the NEW table" (
   flights: List<(time.TimeOfDay, Crowd)>,
   rostered: List<(day.Minute, day.Minute, u8)>,
-  lanes: Few,
-  lane_staff: Few,
-  pair_staff: Few,
-  wait: Few,
+  lanes: UpTo12,
+  lane_staff: UpTo12,
+  pair_staff: UpTo12,
+  wait: UpTo12,
   longest: LimitMinutes,
 ) with scenarios {
-  var input = "departure,passengers\n12:00,1\n", shifts = "start,end,staff\n"
-  for (departure, passengers) in flights { input.add("{departure},{passengers}\n") }
+  input = drawn_schedule(flights)
+  var shifts = "start,end,staff\n"
   for (start, end, staff) in rostered {
     if start < end {
       shifts.add("{day.time_text(start)},{day.time_text(end)},{staff}\n")
@@ -410,7 +389,7 @@ test "pasting the CALL IN shifts into a roster gives the NEW table" (
     }
 
     after = roster_parts(options, input, shifts)
-    usual = run_command("- {options}", input: input).stdout
+    usual = report_for(options, input)
     expect after.contains("CALL IN: nobody")
 
     // The tables differ only in the columns "on duty" and "clears in".
@@ -423,7 +402,7 @@ type Minutes = Int where 1 <= it <= 90
 type MorningMinute = Int where 300 <= it <= 540
 
 test "cutting shifts in two never changes the report" (
-  rostered: List<(MorningMinute, Minutes, Minutes, Few)>,
+  rostered: List<(MorningMinute, Minutes, Minutes, UpTo12)>,
 ) with scenarios {
   var whole = "start,end,staff\n", halves = "start,end,staff\n"
   for (handover, before, after, staff) in rostered {
@@ -437,7 +416,6 @@ test "cutting shifts in two never changes the report" (
   })
 }
 
-const morning_shifts: [u8] = embed "../sample/shifts.csv"
 const shifts_report: [u8] = embed "../sample/shifts.txt"
 
 test "the README's roster example prints its sample report" with scenarios {
@@ -661,15 +639,12 @@ test "a period can be short of staff with nobody left waiting" with scenarios {
 }
 
 // Returns CALL IN's rows under a limit, having checked that the rest of the report is unchanged.
-fn limited_call_in(longest: Str, flight_rows: Str, shift_rows: Str) -> List<Text> {
-  scenarios.write_file("flights.csv", "departure,passengers\n{flight_rows}")
-  scenarios.write_file("shifts.csv", "start,end,staff\n{shift_rows}")
-  unlimited = run_command("flights.csv --roster shifts.csv")
-  limited = run_command("flights.csv --roster shifts.csv --longest-shift {longest}")
-  expect limited.exit_code == 0 and limited.stderr == ""
-  expect without_call_in_rows(limited.stdout) == without_call_in_rows(unlimited.stdout)
-  if limited.stdout.contains("CALL IN: nobody") { return [] }
-  table_rows(limited.stdout, "CALL IN").map(row => row.join(" "))
+fn limited_call_in(longest: Str, flights: [u8], shifts: [u8]) -> List<Text> {
+  unlimited = report_for("", flights, shifts)
+  limited = report_for("--longest-shift {longest}", flights, shifts)
+  expect without_call_in_rows(limited) == without_call_in_rows(unlimited)
+  if limited.contains("CALL IN: nobody") { return [] }
+  table_rows(limited, "CALL IN").map(row => row.join(" "))
 }
 
 fn without_call_in_rows(output: Str) -> List<Str> {
@@ -682,41 +657,50 @@ test "a thinly staffed day gets two shifts of 8 hours in place of one of 16" wit
     + "12:00,1200\n13:00,1000\n14:00,800\n15:00,800\n16:00,1100\n17:00,1600\n"
     + "18:00,1500\n19:00,1000\n20:00,700\n21:00,600\n22:00,400\n"
   with_tool(() => {
-    expect limited_call_in("8h", flights, "03:00,22:00,20\n")
+    expect limited_call_in("8h", schedule_of(flights), roster_of("03:00,22:00,20\n"))
       == ["03:30 11:30 80", "11:30 19:30 36"]
   })
 }
 
 test "a run as long as the limit is one shift, and a period more is another" with scenarios {
   with_tool(() => {
-    expect limited_call_in("2h30m", "09:00,600\n", "") == ["06:00 08:30 20"]
-    expect limited_call_in("135m", "09:00,600\n", "") == ["06:00 08:15 20", "08:15 08:30 6"]
+    expect limited_call_in("2h30m", schedule_of("09:00,600\n"), roster_of("")) == ["06:00 08:30 20"]
+    expect limited_call_in("135m", schedule_of("09:00,600\n"), roster_of(""))
+      == ["06:00 08:15 20", "08:15 08:30 6"]
   })
 }
 
 test "a run is cut across midnight, and a later short one is left whole" with scenarios {
   with_tool(() => {
-    expect limited_call_in("1h", "01:00,600\n09:00,600\n", "06:00,08:30,16\n")
-      == ["22:00-1d 23:00-1d 16", "23:00-1d 00:00 20", "00:00 00:30 10", "07:00 07:30 4"]
+    expect limited_call_in(
+      "1h",
+      schedule_of("01:00,600\n09:00,600\n"),
+      roster_of("06:00,08:30,16\n"),
+    ) == ["22:00-1d 23:00-1d 16", "23:00-1d 00:00 20", "00:00 00:30 10", "07:00 07:30 4"]
   })
 }
 
 test "neighbouring shifts with the same staff stay separate rows" with scenarios {
   with_tool(() => {
-    expect limited_call_in("90m", "23:45,900\n", "") == ["20:45 22:15 26", "22:15 23:15 26"]
+    expect limited_call_in("90m", schedule_of("23:45,900\n"), roster_of(""))
+      == ["20:45 22:15 26", "22:15 23:15 26"]
   })
 }
 
 test "a limit between quarter hours is rounded down" with scenarios {
   with_tool(() => {
-    expect limited_call_in(each("91m", "100m", "1h44m59.999s"), "23:45,900\n", "")
-      == ["20:45 22:15 26", "22:15 23:15 26"]
+    expect limited_call_in(
+      each("91m", "100m", "1h44m59.999s"),
+      schedule_of("23:45,900\n"),
+      roster_of(""),
+    ) == ["20:45 22:15 26", "22:15 23:15 26"]
   })
 }
 
 test "the roster's own shifts may be longer than the limit" with scenarios {
   with_tool(() => {
-    expect limited_call_in("1h", "09:00,600\n", "22:00-1d,24:00,20\n").is_empty()
+    expect limited_call_in("1h", schedule_of("09:00,600\n"), roster_of("22:00-1d,24:00,20\n"))
+      .is_empty()
   })
 }
 
@@ -777,58 +761,56 @@ const early_note = "Note: periods before 00:00 leave out passengers for the prev
 const late_note = "Note: periods from 21:00 leave out passengers for the next day's flights"
 
 // Returns the lines between "Periods over capacity" and any roster.
-fn notes(options: Str, flight_rows: Str) -> List<Text> {
-  output = run_command("- {options}", input: "departure,passengers\n{flight_rows}\n").stdout
+fn notes(options: Str, flights: [u8], shifts: [u8]? = none) -> List<Text> {
+  output = report_for(options, flights, shifts)
   rest = output.cut_text("Periods over capacity").1 else panic("no report")
   rest.cut_text("\nROSTER").0.lines()[1..].map(line => copy line)
 }
 
 test "each side of a rush around midnight says what it leaves out" with scenarios {
   with_tool(() => {
-    expect notes("", "23:45,5000") == [late_note]
-    expect notes("", "00:15,5000") == [early_note]
+    expect notes("", schedule_of("23:45,5000")) == [late_note]
+    expect notes("", schedule_of("00:15,5000")) == [early_note]
   })
 }
 
 test "one row before 00:00 or from 21:00 is enough for its note" with scenarios {
   with_tool(() => {
-    expect notes("", "02:59,100\n21:45,100") == [early_note, late_note]
-    expect notes("", "03:00,100\n21:44,100").is_empty()
-    expect notes("", "00:00,0\n12:00,100\n23:59,0").is_empty()
+    expect notes("", schedule_of("02:59,100\n21:45,100")) == [early_note, late_note]
+    expect notes("", schedule_of("03:00,100\n21:44,100")).is_empty()
+    expect notes("", schedule_of("00:00,0\n12:00,100\n23:59,0")).is_empty()
   })
 }
 
 test "a queue that's carried into 21:00 gets the note" with scenarios {
   with_tool(() => {
     // From 12:00, one lane serves one passenger in each of the 36 periods before 21:00.
-    expect notes("--lanes 1 --rate 4", "15:00,36").is_empty()
-    expect notes("--lanes 1 --rate 4", "15:00,37") == [late_note]
+    expect notes("--lanes 1 --rate 4", schedule_of("15:00,36")).is_empty()
+    expect notes("--lanes 1 --rate 4", schedule_of("15:00,37")) == [late_note]
   })
 }
 
 test "the notes come before a roster, and don't go by its queue" with scenarios {
   with_tool(() => {
-    scenarios.write_file("shifts.csv", "start,end,staff\n")
     for flight in ["01:30,300", "01:00,600"] {
-      expect notes("--roster shifts.csv", flight) == [early_note]
+      expect notes("", schedule_of(flight), roster_of("")) == [early_note]
     }
 
     for flight in ["23:50,900", "22:00,400", "23:45,900"] {
-      expect notes("--roster shifts.csv", flight) == [late_note]
+      expect notes("", schedule_of(flight), roster_of("")) == [late_note]
     }
 
-    expect notes("--roster shifts.csv", "09:00,600").is_empty()
+    expect notes("", schedule_of("09:00,600"), roster_of("")).is_empty()
   })
 }
 
 test "a report has a note for just the days whose hours its NEW table shares" (
   flights: List<(time.TimeOfDay, Crowd)>,
-  lanes: Few,
+  lanes: UpTo12,
 ) with scenarios {
-  var rows = "12:00,1"
-  for (departure, passengers) in flights { rows.add("\n{departure},{passengers}") }
+  input = drawn_schedule(flights)
   with_tool(() => {
-    output = run_command("- --lanes {lanes}", input: "departure,passengers\n{rows}").stdout
+    output = report_for("--lanes {lanes}", input)
     var wanted = List<Text>()
     for row in table_rows(output, "NEW") {
       if row[0].ends_with("-1d") {
@@ -838,7 +820,7 @@ test "a report has a note for just the days whose hours its NEW table shares" (
       }
     }
 
-    expect notes("--lanes {lanes}", rows) == wanted
+    expect notes("--lanes {lanes}", input) == wanted
   })
 }
 
@@ -875,7 +857,7 @@ test "a target of exactly 1 is allowed, and so are quoted notes" with scenarios 
   flights = "departure,passengers,note\n03:00,100,\"charter,\nlate gate\"\n"
     + "12:00,100,\", see above\"\n21:44,100,\"\"\n"
   with_tool(() => {
-    output = run_command("- --target 1", input: flights).stdout
+    output = report_for("--target 1", flights)
     expect output.starts_with("Target: 1% ") and output.contains("Passengers: 300 arrived")
     expect output.ends_with("Periods over capacity: 0 old, 0 new\n")
   })

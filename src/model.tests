@@ -35,8 +35,8 @@ test "a carried queue has to be cleared within the target's wait" {
   expect recommend(Checkpoint {}, Demand { carried_in: 101, arrivals: 0 }).lanes == 9
 }
 
-type Few = Int where 0 <= it <= 50
-type Crowd = Int where 0 <= it <= 1500
+type UpTo50 = Int where 0 <= it <= 50
+type UpTo1500 = Int where 0 <= it <= 1500
 type Rate = Int where 4 <= it <= 400
 type WholeTarget = Int where 1 <= it <= 99
 
@@ -60,12 +60,12 @@ fn textbook_percent(lanes: Int, rate: Int, minutes: Int, carried_in: Int, arriva
 }
 
 test "the search agrees with trying every count in the textbook formula" (
-  lanes: Few,
+  lanes: UpTo50,
   rate: Rate,
-  minutes: Few,
+  minutes: UpTo50,
   target: WholeTarget,
-  carried_in: Crowd,
-  arrivals: Crowd,
+  carried_in: UpTo1500,
+  arrivals: UpTo1500,
 ) {
   percents =
     List.filled_by(lanes + 1, open => textbook_percent(open, rate, minutes, carried_in, arrivals))
@@ -92,8 +92,8 @@ test "any settings give a percentage" (checkpoint: Checkpoint, lanes: u8, demand
 test "another lane never makes anyone later" (
   rate: Rate,
   seconds: u16,
-  carried_in: Crowd,
-  arrivals: Crowd,
+  carried_in: UpTo1500,
+  arrivals: UpTo1500,
 ) {
   checkpoint = Checkpoint { rate, wait: 1s * seconds }
   demand = Demand { carried_in, arrivals }

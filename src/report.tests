@@ -160,13 +160,13 @@ fn expect_plain_report(checkpoint: Checkpoint, arrivals: [Passengers]) {
   }
 }
 
-type Few = Int where 0 <= it <= 45
+type UpTo45 = Int where 0 <= it <= 45
 type Crowd = Int where 0 <= it <= 2000
 type Crowds = List<Crowd> where it.size <= 20
 type WholeTarget = Int where 1 <= it <= 99
 
 test "every printed figure, mark and remark agrees with a plain model" (
-  lanes: Few,
+  lanes: UpTo45,
   seconds: u8,
   target: WholeTarget,
   lane_staff: u8,
