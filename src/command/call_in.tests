@@ -12,7 +12,7 @@ test "a shift that's called in may begin the day, or end as the evening before d
     with scenarios {
   (departure, times) = each(("00:00", "21:00-1d 23:30-1d"), ("00:30", "21:30-1d 00:00"))
   with_tool(() => {
-    parts = roster_parts("", "departure,passengers\n{departure},100\n", "start,end,staff\n")
+    parts = roster_parts("", schedule_of("{departure},100\n"), roster_of(""))
     expect table_rows(parts, "CALL IN").map(row => row.join(" ")) == ["{times} 6"]
   })
 }
@@ -20,7 +20,7 @@ test "a shift that's called in may begin the day, or end as the evening before d
 test "a shortfall that's too large for one row of a roster is printed in full" with scenarios {
   with_tool(() => {
     options = "--lanes 40000 --rate 4 --lane-staff 65535 --pair-staff 0"
-    parts = roster_parts(options, "departure,passengers\n23:59,300000\n", "start,end,staff\n")
+    parts = roster_parts(options, schedule_of("23:59,300000\n"), roster_of(""))
     expect column(parts, "CALL IN", 2) == [40_000 * 65_535]
   })
 }
@@ -37,7 +37,7 @@ test "pasting the CALL IN shifts into a roster gives the NEW table" (
   longest: LimitMinutes,
 ) with scenarios {
   input = drawn_schedule(flights)
-  var shifts = "start,end,staff\n"
+  var shifts = roster_of("")
   for (start, end, staff) in rostered {
     if start < end {
       shifts.add("{day.time_text(start)},{day.time_text(end)},{staff}\n")

@@ -1,7 +1,9 @@
 // The options, their refusals and the help.
 import server/scenarios { CommandResult, run_command }
 import /src/main { with_tool }
-import ./helpers { morning_flights, morning_shifts, one_flight, report_for, rows_for }
+import ./helpers {
+  morning_flights, morning_shifts, one_flight, report_for, roster_of, rows_for, schedule_of,
+}
 
 test "every option reaches the heading and both tables" with scenarios {
   with_tool(() => {
@@ -46,7 +48,7 @@ const low_target_error =
 
 test "a target of 0.95 is refused, and not taken for under one percent" with scenarios {
   with_tool(() => {
-    expect run_command("- --target 0.95", input: "departure,passengers\n09:00,600\n")
+    expect run_command("- --target 0.95", input: schedule_of("09:00,600\n"))
       == CommandResult { exit_code: 2, stderr: low_target_error }
   })
 }
@@ -85,7 +87,7 @@ test "a limit of less than an hour is refused by name" with scenarios {
   longest = each("45m", "59m59.999s", "0s")
   with_tool(() => {
     command = "flights.csv --roster - --longest-shift {longest}"
-    expect run_command(command, input: "start,end,staff\n") == CommandResult {
+    expect run_command(command, input: roster_of("")) == CommandResult {
       exit_code: 2,
       stderr: "lanes: --longest-shift: must be at least 1h (see --help)\n",
     }
@@ -93,7 +95,7 @@ test "a limit of less than an hour is refused by name" with scenarios {
 }
 
 test "a limit without a roster is refused by name, whatever the schedule" with scenarios {
-  flights = each(one_flight, "departure,passengers\n", "departure,passengers\n25:00,1\n")
+  flights = each(one_flight, schedule_of(""), schedule_of("25:00,1\n"))
   with_tool(() => {
     expect run_command("- --longest-shift 8h", input: flights) == CommandResult {
       exit_code: 2,
@@ -105,7 +107,7 @@ test "a limit without a roster is refused by name, whatever the schedule" with s
 test "a second roster is refused, and doesn't replace the first" with scenarios {
   with_tool(() => {
     scenarios.write_file("shifts.csv", morning_shifts)
-    scenarios.write_file("extra.csv", "start,end,staff\n05:30,07:00,64\n")
+    scenarios.write_file("extra.csv", roster_of("05:30,07:00,64\n"))
     expect run_command("- --roster shifts.csv --roster extra.csv", input: morning_flights)
       == CommandResult { exit_code: 2, stderr: "lanes: --roster was given twice (see --help)\n" }
   })

@@ -3,7 +3,8 @@ import server/scenarios { CommandResult, run_command }
 import /src/day
 import /src/main { with_tool }
 import ./helpers {
-  UpTo12, morning_flights, morning_shifts, one_flight, roster_parts, rows_for, table_rows,
+  UpTo12, morning_flights, morning_shifts, one_flight, roster_of, roster_parts, rows_for,
+  schedule_of, table_rows,
 }
 
 const shifts_report: [u8] = embed "../../sample/shifts.txt"
@@ -59,17 +60,16 @@ test "the sample roster is enough once its CALL IN shift is added" with scenario
 
 test "with no passengers, a roster adds nothing" with scenarios {
   with_tool(() => {
-    scenarios.write_file("none.csv", "departure,passengers\n")
-    expect run_command("none.csv --roster -", input: "start,end,staff\n06:00,14:00,20\n")
+    scenarios.write_file("none.csv", schedule_of(""))
+    expect run_command("none.csv --roster -", input: roster_of("06:00,14:00,20\n"))
       == CommandResult { stdout: "No passengers, so no lanes are needed.\n" }
   })
 }
 
 test "lanes that need no staff open with an empty roster" with scenarios {
   with_tool(() => {
-    shifts = "start,end,staff\n"
-    parts =
-      roster_parts("--lane-staff 0 --pair-staff 0", "departure,passengers\n09:00,200\n", shifts)
+    shifts = roster_of("")
+    parts = roster_parts("--lane-staff 0 --pair-staff 0", schedule_of("09:00,200\n"), shifts)
     expect parts == """
       ROSTER: the new formula, with only the lanes that the staff on duty can open
       period  on duty  carried in  arrive  served  waiting  lanes  staff  on time  clears in
@@ -99,7 +99,7 @@ test "a roster may run from the evening before, with gaps" with scenarios {
   with_tool(() => {
     shifts = "Team,Staff,START,End\r\nA,6,20:00-1d,23:20-1d\r\n"
       + "B,5,23:30:45-1d,0:40\r\nB,5,23:30:45-1d,0:40\r\nC,9,1:00,24:00\r\n"
-    parts = roster_parts("", "departure,passengers\n01:30,300\n", shifts)
+    parts = roster_parts("", schedule_of("01:30,300\n"), shifts)
     expect parts == """
       ROSTER: the new formula, with only the lanes that the staff on duty can open
       period    on duty  carried in  arrive  served  waiting  lanes  staff  on time  clears in
@@ -131,19 +131,21 @@ test "a roster may run from the evening before, with gaps" with scenarios {
 
 test "a handover inside a period leaves everyone on duty" with scenarios {
   with_tool(() => {
-    parts = roster_parts("", morning_flights, "start,end,staff\n03:00,06:10,180\n06:10,12:00,180\n")
+    parts = roster_parts("", morning_flights, roster_of("03:00,06:10,180\n06:10,12:00,180\n"))
     expect rows_for("06:00", parts) == ["06:00 180 0 1397 1350 47 36 180 - 1m OVER CAPACITY"]
     expect parts.contains("CALL IN: nobody")
     expect parts.ends_with("Staff quarter hours: 6480 on duty = 1562 on lanes + 4918 spare\n")
-    expect parts == roster_parts("", morning_flights, "start,end,staff\n03:00,12:00,180\n")
+    expect parts == roster_parts("", morning_flights, roster_of("03:00,12:00,180\n"))
   })
 }
 
 test "a period has the staff of its thinnest minute, so a gap of one minute counts" with scenarios {
   with_tool(() => {
-    shifts = "start,end,staff\n05:00,06:10,20\n06:10,06:40,16\n06:35,07:05,20\n"
-      + "07:06,07:35,20\n07:35,07:40,10\n07:40:30,09:00,20\n"
-    expect roster_parts("", "departure,passengers\n09:00,600\n", shifts) == """
+    shifts = roster_of(
+      "05:00,06:10,20\n06:10,06:40,16\n06:35,07:05,20\n"
+        + "07:06,07:35,20\n07:35,07:40,10\n07:40:30,09:00,20\n"
+    )
+    expect roster_parts("", schedule_of("09:00,600\n"), shifts) == """
       ROSTER: the new formula, with only the lanes that the staff on duty can open
       period  on duty  carried in  arrive  served  waiting  lanes  staff  on time  clears in
       06:00        16           0      12      12        0      1      6    99.9%         0m
@@ -177,7 +179,7 @@ type MorningMinute = Int where 300 <= it <= 540
 test "cutting shifts in two never changes the report" (
   rostered: List<(MorningMinute, Minutes, Minutes, UpTo12)>,
 ) with scenarios {
-  var whole = "start,end,staff\n", halves = "start,end,staff\n"
+  var whole = roster_of(""), halves = roster_of("")
   for (handover, before, after, staff) in rostered {
     times = [handover - before, handover, handover + after].map(minute => day.time_text(minute))
     whole.add("{times[0]},{times[2]},{staff}\n")
@@ -191,7 +193,7 @@ test "cutting shifts in two never changes the report" (
 
 test "a roster's table runs until its own queue has gone" with scenarios {
   with_tool(() => {
-    rows = table_rows(roster_parts("", one_flight, "start,end,staff\n10:00,12:00,999\n"), "ROSTER")
+    rows = table_rows(roster_parts("", one_flight, roster_of("10:00,12:00,999\n")), "ROSTER")
     expect rows.size == 17
     expect rows[0].join(" ") == "06:00 0 0 8 0 8 0 0 - 226m OVER CAPACITY, short of staff"
     expect rows[16].join(" ") == "10:00 999 400 0 400 0 32 160 100.0% 0m"
@@ -200,8 +202,8 @@ test "a roster's table runs until its own queue has gone" with scenarios {
 
 test "a queue that outlasts the last shift never clears" with scenarios {
   with_tool(() => {
-    shifts = "start,end,staff\n20:00,23:00,10\n"
-    parts = roster_parts("--lanes 2", "departure,passengers\n23:50,900\n", shifts)
+    shifts = roster_of("20:00,23:00,10\n")
+    parts = roster_parts("--lanes 2", schedule_of("23:50,900\n"), shifts)
     expect parts == """
       ROSTER: the new formula, with only the lanes that the staff on duty can open
       period  on duty  carried in  arrive  served  waiting  lanes  staff  on time  clears in
@@ -234,8 +236,8 @@ test "a queue that outlasts the last shift never clears" with scenarios {
 
 test "a period can be short of staff with nobody left waiting" with scenarios {
   with_tool(() => {
-    shifts = "start,end,staff\n06:00,09:00,9\n"
-    parts = roster_parts("", "departure,passengers\n09:00,180\n", shifts)
+    shifts = roster_of("06:00,09:00,9\n")
+    parts = roster_parts("", schedule_of("09:00,180\n"), shifts)
     expect parts == """
       ROSTER: the new formula, with only the lanes that the staff on duty can open
       period  on duty  carried in  arrive  served  waiting  lanes  staff  on time  clears in

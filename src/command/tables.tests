@@ -3,7 +3,8 @@ import time
 import server/scenarios { CommandResult, run_command }
 import /src/main { with_tool }
 import ./helpers {
-  column, drawn_schedule, morning_flights, one_flight, report_for, rows_for, table_rows,
+  column, drawn_schedule, morning_flights, one_flight, report_for, rows_for, schedule_of,
+  table_rows,
 }
 
 const morning_report: [u8] = embed "../../sample/morning.txt"
@@ -27,7 +28,7 @@ test "the tables run from the first passenger to the last" with scenarios {
 
 test "a day without passengers needs no lanes" with scenarios {
   with_tool(() => {
-    expect run_command("-", input: each("departure,passengers\n", "departure,passengers\n09:00,0"))
+    expect run_command("-", input: each(schedule_of(""), schedule_of("09:00,0")))
       == CommandResult { stdout: "No passengers, so no lanes are needed.\n" }
   })
 }
@@ -78,11 +79,11 @@ test "with a long wait, lanes stay open until the queue has gone" with scenarios
 test "serving exactly everyone meets the target, and leaving one doesn't" with scenarios {
   with_tool(() => {
     options = "--lanes 3 --wait 20m"
-    enough = report_for(options, "departure,passengers\n09:00,634\n")
+    enough = report_for(options, schedule_of("09:00,634\n"))
     expect rows_for("07:30", enough)[1..]
       == ["07:30 11 101 112 0 3 16 99.9%", "07:30 3 0 0 3 18 16"]
 
-    one_over = report_for(options, "departure,passengers\n09:00,636\n")
+    one_over = report_for(options, schedule_of("09:00,636\n"))
     expect rows_for("07:30", one_over)[1..] == [
       "07:30 11 102 112 1 3 16 - OVER CAPACITY",
       "07:30 3 0 0 3 18 16 backlog: 11 carried in, over capacity",
@@ -94,7 +95,7 @@ test "serving exactly everyone meets the target, and leaving one doesn't" with s
 
 test "a shrinking queue keeps every lane open, even after the last arrival" with scenarios {
   with_tool(() => {
-    output = report_for("--lanes 3 --wait 1h", "departure,passengers\n09:00,1100\n")
+    output = report_for("--lanes 3 --wait 1h", schedule_of("09:00,1100\n"))
     expect rows_for("07:45", output)[1] == "07:45 289 110 112 287 3 16 - OVER CAPACITY"
     expect rows_for("08:30", output)[1] == "08:30 140 0 112 28 3 16 - OVER CAPACITY"
     expect rows_for("08:45", output)[1] == "08:45 28 0 28 0 1 6 100.0%"
@@ -110,7 +111,7 @@ test "a shrinking queue keeps every lane open, even after the last arrival" with
 test "those left at midnight are reported as still waiting" with scenarios {
   with_tool(() => {
     // From 20:45, one lane serves one passenger in each of 13 periods.
-    output = report_for("--lanes 1 --rate 4", "departure,passengers\n23:59,100")
+    output = report_for("--lanes 1 --rate 4", schedule_of("23:59,100"))
     expect rows_for("Passengers:", output)
       == ["Passengers: 100 arrived = 13 served + 87 still waiting"]
   })
