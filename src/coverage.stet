@@ -1,8 +1,9 @@
 // Checks a roster against the day, which it plans again with the lanes that the staff can open.
 import ./checkpoint { Checkpoint, HourlyRate }
 import ./day
+import ./duty { fewest_in_period, period_length, present_throughout, spans }
 import ./plan { Step }
-import ./roster { Shift, rostered, spanning, spans }
+import ./roster { Shift }
 import ./schedule { Passengers }
 
 pub data RosterPeriod {
@@ -22,7 +23,7 @@ pub fn plan_roster(
   claim result.size == arrivals.size
   claim every at, period in result {
     period.index == at
-      and period.on_duty == rostered(shifts, at)
+      and period.on_duty == fewest_in_period(shifts, at)
       and period.step.demand.arrivals == arrivals[at]
       and period.step.demand.carried_in == if at == 0 { 0 } else { result[at - 1].step.waiting }
   }
@@ -66,7 +67,7 @@ pub fn plan_roster(
         == (result[at + 1..].sum(later => later.step.served) < period.step.waiting)
   }
 
-  on_duty = roster.on_duty(shifts)
+  on_duty = duty.count_by_period(shifts)
   available = on_duty[..arrivals.size].map(staff => checkpoint.lanes_staffed_by(staff))
   steps = plan.plan_within(checkpoint, arrivals, available)
   List.filled_by(steps.size, at => RosterPeriod {
@@ -113,12 +114,14 @@ pub fn call_in(
   longest: ShiftLimit?,
 ) -> List<Shift> {
   claim every at, step in wanted {
-    rostered(shifts, at) + spanning(result, at) >= checkpoint.paired_staff(step.choice.lanes)
+    fewest_in_period(shifts, at) + present_throughout(result, at)
+      >= checkpoint.paired_staff(step.choice.lanes)
   }
 
   // Nobody is called in for a period that already has enough.
   claim every at, step in wanted {
-    spanning(result, at) == 0 or rostered(shifts, at) < checkpoint.paired_staff(step.choice.lanes)
+    present_throughout(result, at) == 0
+      or fewest_in_period(shifts, at) < checkpoint.paired_staff(step.choice.lanes)
   }
 
   claim every shift in result { is_within(shift.end - shift.start, longest) }
@@ -127,7 +130,7 @@ pub fn call_in(
 }
 
 fn find_shortfalls(checkpoint: Checkpoint, wanted: [Step], shifts: [Shift]) -> List<Int> {
-  on_duty = roster.on_duty(shifts)
+  on_duty = duty.count_by_period(shifts)
   List.filled_by(wanted.size, at => checkpoint.paired_staff(wanted[at].choice.lanes) - on_duty[at])
 }
 
@@ -136,19 +139,25 @@ fn find_shortfalls(checkpoint: Checkpoint, wanted: [Step], shifts: [Shift]) -> L
 fn shifts_to_cover(shortfalls: [Int], longest: ShiftLimit?) -> List<Shift> {
   require shortfalls.size <= day.period_count
   claim every at, shortfall in shortfalls {
-    if shortfall > 0 { spanning(result, at) >= shortfall } else { spanning(result, at) == 0 }
+    if shortfall > 0 {
+      present_throughout(result, at) >= shortfall
+    } else {
+      present_throughout(result, at) == 0
+    }
   }
 
   // Each shift is made of whole periods, and is no longer than the limit.
   claim every shift in result {
-    shift.start % 15 == 0 and shift.end % 15 == 0 and is_within(shift.end - shift.start, longest)
+    shift.start % period_length() == 0
+      and shift.end % period_length() == 0
+      and is_within(shift.end - shift.start, longest)
   }
 
   // A run is split only where another period would take a shift past the limit.
   claim every next in 1..result.size {
     result[next - 1].end < result[next].start
       or (result[next - 1].end == result[next].start
-        and not is_within(result[next - 1].end + 15 - result[next - 1].start, longest))
+        and not is_within(result[next - 1].end + period_length() - result[next - 1].start, longest))
   }
 
   // Each shift lies inside a run, and has the largest shortfall of its own part.
@@ -165,14 +174,15 @@ fn shifts_to_cover(shortfalls: [Int], longest: ShiftLimit?) -> List<Shift> {
   // With no limit, the same number are called in all through a run.
   claim every at in 1..shortfalls.size {
     if longest is none and shortfalls[at - 1] > 0 and shortfalls[at] > 0 {
-      spanning(result, at - 1) == spanning(result, at)
+      present_throughout(result, at - 1) == present_throughout(result, at)
     }
   }
 
   // Everyone who's called in for a period is on one shift.
   claim every at in 0..shortfalls.size {
-    spanning(result, at) == 0
-      or any shift in result { spans(shift, at) and shift.staff == spanning(result, at) }
+    present_throughout(result, at) == 0 or any shift in result {
+      spans(shift, at) and shift.staff == present_throughout(result, at)
+    }
   }
 
   var shifts = List<Shift>()
@@ -181,9 +191,9 @@ fn shifts_to_cover(shortfalls: [Int], longest: ShiftLimit?) -> List<Shift> {
     invariant every shift in shifts { shift.start < shift.end <= day.start_minute(at) }
     invariant every done in 0..at {
       if shortfalls[done] > 0 {
-        spanning(shifts, done) >= shortfalls[done]
+        present_throughout(shifts, done) >= shortfalls[done]
       } else {
-        spanning(shifts, done) == 0
+        present_throughout(shifts, done) == 0
       }
     }
 
@@ -234,7 +244,7 @@ pub proof fn calling_in_is_enough(
   prove every at, step in wanted {
     checkpoint.paired_staff(step.choice.lanes) <= periods[at].on_duty
   } by {
-    roster.spanning_shifts_add(shifts, call_in(checkpoint, wanted, shifts, longest), at)
+    duty.spanning_shifts_add(shifts, call_in(checkpoint, wanted, shifts, longest), at)
   }
 
   prove every at, step in wanted { step.choice.lanes <= available[at] <= checkpoint.lanes }
@@ -254,18 +264,18 @@ pub proof fn a_limit_calls_in_no_more(
   require limited == call_in(checkpoint, wanted, shifts, longest)
   require unlimited == call_in(checkpoint, wanted, shifts, none)
   require period < wanted.size
-  claim spanning(limited, period) <= spanning(unlimited, period)
+  claim present_throughout(limited, period) <= present_throughout(unlimited, period)
 
   shortfalls = find_shortfalls(checkpoint, wanted, shifts)
   prove limited == shifts_to_cover(shortfalls, longest)
   prove unlimited == shifts_to_cover(shortfalls, none)
-  if spanning(limited, period) == 0 { return }
+  if present_throughout(limited, period) == 0 { return }
 
   // The period's shift lies inside one run, and has the shortfall of one of its periods.
-  staff = spanning(limited, period)
+  staff = present_throughout(limited, period)
   shift = limited.first_where(each => spans(each, period) and each.staff == staff) else return
   prove every at, shortfall in shortfalls {
-    if spans(shift, at) { shortfall <= spanning(unlimited, period) }
+    if spans(shift, at) { shortfall <= present_throughout(unlimited, period) }
   } by {
     level_through_a_run(shortfalls, unlimited, min(period, at), max(period, at))
   }
@@ -275,12 +285,12 @@ proof fn level_through_a_run(shortfalls: [Int], unlimited: [Shift], first: Int, 
   require 0 <= first <= last < shortfalls.size
   require every at in 1..shortfalls.size {
     if shortfalls[at - 1] > 0 and shortfalls[at] > 0 {
-      spanning(unlimited, at - 1) == spanning(unlimited, at)
+      present_throughout(unlimited, at - 1) == present_throughout(unlimited, at)
     }
   }
 
   require every at in first..=last { shortfalls[at] > 0 }
-  claim spanning(unlimited, first) == spanning(unlimited, last)
+  claim present_throughout(unlimited, first) == present_throughout(unlimited, last)
 
   if first < last { level_through_a_run(shortfalls, unlimited, first, last - 1) }
 }

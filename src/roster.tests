@@ -69,9 +69,3 @@ test "a bad time is refused with its line" {
 test "a bad staff count is refused with its line" {
   expect_refused("06:00,07:00,{each("", "-1", "1.5", "two", "2147483648")}")
 }
-
-test "shifts add up, and part of a period counts for nothing by itself" {
-  shifts =
-    parse("start,end,staff\n20:00-1d,21:44-1d,1\n21:01-1d,22:00-1d,10\n21:16-1d,21:44-1d,100")
-  expect on_duty(shifts)[..5] == [1, 11, 10, 10, 0]
-}

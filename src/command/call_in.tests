@@ -127,3 +127,14 @@ test "the roster's own shifts may be longer than the limit" with scenarios {
       .is_empty()
   })
 }
+
+const thin_night: [u8] = embed "reports/thin_night.txt"
+
+test "a limit works together with another rate, smaller crews and a night roster" with scenarios {
+  options = "--rate 110 --lane-staff 3 --pair-staff 1 --longest-shift 100m"
+  flights = schedule_of("01:30,400\n03:00,500\n")
+  shifts = roster_of("20:00-1d,24:00-1d,7\n0:00:45,04:00,3\n02:30,06:00,40\n")
+  with_tool(() => {
+    expect report_for(options, flights, shifts) == thin_night.utf8_lossy()
+  })
+}

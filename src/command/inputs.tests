@@ -1,7 +1,7 @@
 // The schedules and rosters that the command reads, and those that it refuses.
 import server/scenarios { CommandResult, run_command }
 import /src/main { with_tool }
-import ./helpers { one_flight, report_for, roster_of, rows_for }
+import ./helpers { one_flight, report_for, roster_of, rows_for, schedule_of }
 
 test "a repeated row is another flight, and other columns needn't be UTF-8" with scenarios {
   row = concat([[0xe9], ",09:00,200\n"])
@@ -77,6 +77,16 @@ test "ditto marks in a schedule are refused with their line" with scenarios {
   })
 }
 
+test "a bad time is reported ahead of ditto marks on later lines" with scenarios {
+  flights = "departure,passengers,gate\n25:00,300,A1\n09:10,300,\"\n09:20,300,\"\n"
+  with_tool(() => {
+    expect run_command("-", input: flights) == CommandResult {
+      exit_code: 1,
+      stderr: "lanes: departure: must be a time of day, such as 09:30, on line 2\n",
+    }
+  })
+}
+
 // Changes one byte of a valid input, or truncates the input there.
 test "damaged input is read or refused" (position: u16, new_byte: u8?) with scenarios {
   var input = copy one_flight.bytes
@@ -110,6 +120,16 @@ test "a missing roster exits with 2, and so does standard input for both files" 
   })
 }
 
+test "a bad schedule is reported ahead of a missing roster" with scenarios {
+  flights = schedule_of("06:00,2147483647\n07:00,1\n")
+  with_tool(() => {
+    expect run_command("- --roster missing.csv", input: flights) == CommandResult {
+      exit_code: 1,
+      stderr: "lanes: the flights have more than 2147483647 passengers in all\n",
+    }
+  })
+}
+
 test "a bad roster is refused with its line, even with no passengers" with scenarios {
   with_tool(() => {
     scenarios.write_file("shifts.csv", "start,end,staff\n06:00,14:00,20\n22:00,06:00,12\n")
@@ -118,6 +138,18 @@ test "a bad roster is refused with its line, even with no passengers" with scena
         exit_code: 1,
         stderr: "lanes: roster: a shift must end after it starts, on line 3\n",
       }
+  })
+}
+
+test "a roster's bad times have messages of their own" with scenarios {
+  (start, message) = each(
+    ("24:00", "a shift can't start at 24:00"),
+    ("24:00-1d", "a shift can't start at 24:00"),
+    ("24:01-1d", "start: must be a time of day, such as 09:30 or 22:00-1d"),
+  )
+  with_tool(() => {
+    expect run_command("flights.csv --roster -", input: roster_of("{start},06:00,1\n"))
+      == CommandResult { exit_code: 1, stderr: "lanes: roster: {message}, on line 2\n" }
   })
 }
 

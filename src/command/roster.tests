@@ -3,8 +3,8 @@ import server/scenarios { CommandResult, run_command }
 import /src/day
 import /src/main { with_tool }
 import ./helpers {
-  UpTo12, morning_flights, morning_shifts, one_flight, roster_of, roster_parts, rows_for,
-  schedule_of, table_rows,
+  UpTo12, morning_flights, morning_shifts, one_flight, report_for, roster_of, roster_parts,
+  rows_for, schedule_of, table_rows,
 }
 
 const shifts_report: [u8] = embed "../../sample/shifts.txt"
@@ -63,6 +63,8 @@ test "with no passengers, a roster adds nothing" with scenarios {
     scenarios.write_file("none.csv", schedule_of(""))
     expect run_command("none.csv --roster -", input: roster_of("06:00,14:00,20\n"))
       == CommandResult { stdout: "No passengers, so no lanes are needed.\n" }
+    expect report_for("", schedule_of("09:00,0\n"), roster_of("06:00,14:00,20\n"))
+      == "No passengers, so no lanes are needed.\n"
   })
 }
 
@@ -262,5 +264,14 @@ test "a period can be short of staff with nobody left waiting" with scenarios {
       Staff quarter hours: 108 on duty = 60 on lanes + 48 spare
 
       """
+  })
+}
+
+const no_lanes: [u8] = embed "reports/no_lanes.txt"
+
+test "a checkpoint with no lanes is never short of staff, and calls in nobody" with scenarios {
+  with_tool(() => {
+    expect report_for("--lanes 0", schedule_of("23:50,100\n"), roster_of("20:00,24:00,12\n"))
+      == no_lanes.utf8_lossy()
   })
 }

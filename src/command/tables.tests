@@ -16,6 +16,22 @@ test "the README's example prints the sample report" with scenarios {
   })
 }
 
+const missed_over_capacity: [u8] = embed "reports/missed_over_capacity.txt"
+const false_over_capacity: [u8] = embed "reports/false_over_capacity.txt"
+const wrong_lane_count: [u8] = embed "reports/wrong_lane_count.txt"
+
+test "an overflow can hide a mark, add a false one, or open a lane too many" with scenarios {
+  with_tool(() => {
+    expect report_for("--lanes 34", schedule_of("09:00,6700\n"))
+      == missed_over_capacity.utf8_lossy()
+
+    flights = schedule_of("09:00,1974\n")
+    expect report_for("--lanes 13 --wait 0s --target 70", flights)
+      == false_over_capacity.utf8_lossy()
+    expect report_for("--wait 1m --target 99.97", flights) == wrong_lane_count.utf8_lossy()
+  })
+}
+
 test "the tables run from the first passenger to the last" with scenarios {
   with_tool(() => {
     output = run_command("flights.csv").stdout
