@@ -4,9 +4,10 @@
 import cli
 import io
 import system
+import ./call_in { ShiftLimit }
 import ./checkpoint { Checkpoint }
 import ./comparison
-import ./coverage { ShiftLimit }
+import ./coverage
 import ./legacy
 import ./report
 import ./roster
@@ -62,7 +63,7 @@ fn main() -> u8 {
     output.add(
       report.render_roster(
         coverage.plan_roster(options.checkpoint, arrivals, shifts),
-        coverage.call_in(options.checkpoint, wanted, shifts, options.longest_shift),
+        call_in.choose_shifts(options.checkpoint, wanted, shifts, options.longest_shift),
       )
     )
   }
