@@ -10,7 +10,7 @@ pub data RosterPeriod {
   index: Size,
   on_duty: Int,
   step: Step,
-  on_lanes: Int,
+  staff: Int,  // These are the staff that the open lanes need.
   is_short_of_staff: Bool,
   minutes_to_clear: Int?,  // This is none if the queue never clears.
 }
@@ -24,8 +24,7 @@ pub fn plan_roster(
   claim every at, period in result {
     period.index == at
       and period.on_duty == fewest_in_period(shifts, at)
-      and period.step.demand.arrivals == arrivals[at]
-      and period.step.demand.carried_in == if at == 0 { 0 } else { result[at - 1].step.waiting }
+      and plan.carries_on(result.map(each => each.step), arrivals, at)
   }
 
   // By the end of any period, everyone who has arrived has been served or is still waiting.
@@ -36,8 +35,8 @@ pub fn plan_roster(
   // The open lanes exist, and never need more staff than are on duty.
   claim every period in result {
     period.step.choice.lanes <= checkpoint.lanes
-      and period.on_lanes == checkpoint.paired_staff(period.step.choice.lanes)
-      and period.on_lanes <= period.on_duty
+      and period.staff == checkpoint.paired_staff(period.step.choice.lanes)
+      and period.staff <= period.on_duty
   }
 
   // Nobody is left waiting while those staff could open another lane.
@@ -74,7 +73,7 @@ pub fn plan_roster(
     index: at,
     on_duty: on_duty[at],
     step: steps[at],
-    on_lanes: checkpoint.paired_staff(steps[at].choice.lanes),
+    staff: checkpoint.paired_staff(steps[at].choice.lanes),
     is_short_of_staff: steps[at].choice.is_over_capacity and available[at] < checkpoint.lanes,
     minutes_to_clear: minutes_to_clear(steps[at].waiting, steps[at + 1..], checkpoint.rate),
   })

@@ -10,7 +10,7 @@ fn staffed(counts: [Size]) -> List<Shift> {
 test "a roster's plan has its own queue, and opens only the lanes that it needs" {
   periods = plan_roster(Checkpoint {}, [50, 100, 10, 10], staffed([99, 15, 5, 99]))
   expect periods.map(period => period.step.choice.lanes) == [2, 2, 0, 3]
-  expect periods.map(period => period.on_lanes) == [10, 10, 0, 16]
+  expect periods.map(period => period.staff) == [10, 10, 0, 16]
   expect periods.map(period => period.step.waiting) == [0, 25, 35, 0]
 }
 

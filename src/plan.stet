@@ -15,9 +15,7 @@ pub fn plan_day(checkpoint: Checkpoint, arrivals: [Passengers]) -> List<Step> {
   }
 
   claim every at, step in result {
-    step.demand.arrivals == arrivals[at]
-      and step.demand.carried_in == if at == 0 { 0 } else { result[at - 1].waiting }
-      and is_right(step, checkpoint)
+    carries_on(result, arrivals, at) and is_right(step, checkpoint)
   }
 
   // Whatever the wait, nobody is left waiting unless every lane is open, the period is marked, and
@@ -52,8 +50,7 @@ pub fn plan_within(
   }
 
   claim every at, step in result {
-    step.demand.arrivals == arrivals[at]
-      and step.demand.carried_in == if at == 0 { 0 } else { result[at - 1].waiting }
+    carries_on(result, arrivals, at)
       and is_right(step, Checkpoint { ..checkpoint, lanes: available[at] })
   }
 
@@ -75,6 +72,14 @@ fn plan_period(checkpoint: Checkpoint, demand: Demand) -> Step {
   present = demand.carried_in + demand.arrivals
   served = min(present, model.capacity(checkpoint, choice.lanes))
   Step { demand, choice, served, waiting: present - served }
+}
+
+// The step has its period's arrivals, and the queue that the step before it left.
+pub spec fn carries_on(steps: [Step], arrivals: [Passengers], at: Int) -> Bool {
+  require 0 <= at < min(steps.size, arrivals.size)
+
+  steps[at].demand.arrivals == arrivals[at]
+    and steps[at].demand.carried_in == if at == 0 { 0 } else { steps[at - 1].waiting }
 }
 
 // The count is the model's, its lanes serve all that they have time for and no more, and anyone
@@ -112,12 +117,4 @@ pub proof fn spare_lanes_change_nothing(
   if count > 0 {
     spare_lanes_change_nothing(checkpoint, arrivals, available, full, limited, count - 1)
   }
-}
-
-// The step has its period's arrivals, and the queue that the step before it left.
-spec fn carries_on(steps: [Step], arrivals: [Passengers], at: Int) -> Bool {
-  require 0 <= at < min(steps.size, arrivals.size)
-
-  steps[at].demand.arrivals == arrivals[at]
-    and steps[at].demand.carried_in == if at == 0 { 0 } else { steps[at - 1].waiting }
 }

@@ -192,7 +192,7 @@ fn roster_table(periods: [RosterPeriod]) -> Text {
       "{period.step.served}",
       "{period.step.waiting}",
       "{period.step.choice.lanes}",
-      "{period.on_lanes}",
+      "{period.staff}",
       percent_text(period.step.choice.on_time),
       clears_in(period),
       roster_mark(period),
@@ -228,7 +228,7 @@ fn roster_summary(whole_day: [RosterPeriod]) -> Text {
 
   // Nothing limits a roster's rows, and forty million of them can overflow an Int here.
   on_duty = whole_day.sum(period => i128(period.on_duty))
-  on_lanes = whole_day.sum(period => period.on_lanes)
+  on_lanes = whole_day.sum(period => period.staff)
   """
     Roster passengers: {arrived} arrived = {served} served + {waiting} still waiting
     Periods short of staff: {whole_day.count(period => period.is_short_of_staff)}
