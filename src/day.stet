@@ -1,16 +1,13 @@
 // The day that's planned, in quarter-hour periods. It begins at 21:00 on the evening before, when
 // the first passengers for a midnight flight arrive, and ends at midnight.
+import ./clock
 
 pub const periods_per_hour = 4
 pub const minutes_per_period = 15
-pub const minutes_in_24_hours = 1440
 const periods_in_24_hours = 96
 const evening_periods = 12
 
 pub const period_count = evening_periods + periods_in_24_hours
-
-// A time in minutes from 00:00, which is negative on the day before.
-pub type Minute = Int where -minutes_in_24_hours <= it <= minutes_in_24_hours
 
 pub fn start_minute(period: Size) -> Int { (period - evening_periods) * minutes_per_period }
 pub fn end_minute(period: Size) -> Int { start_minute(period) + minutes_per_period }
@@ -19,19 +16,10 @@ pub fn end_minute(period: Size) -> Int { start_minute(period) + minutes_per_peri
 pub fn overlaps_previous_day(period: Size) -> Bool { period < evening_periods }
 pub fn overlaps_next_day(period: Size) -> Bool { period >= periods_in_24_hours }
 
-// Returns a time as HH:MM, with "-1d" after it if it's on the day before.
-pub fn time_text(minute: Minute) -> Text {
-  (on_clock, suffix) = if minute < 0 { (minute + minutes_in_24_hours, "-1d") } else { (minute, "") }
-  "{(on_clock / 60).zero_pad(2)}:{(on_clock % 60).zero_pad(2)}{suffix}"
-}
-
-expect time_text(-1440) == "00:00-1d"
-expect time_text(1440) == "24:00"
-
 pub fn start_time(period: Int) -> Text {
   require 0 <= period < period_count
 
-  time_text(start_minute(period))
+  clock.time_text(start_minute(period))
 }
 
 expect start_time(0) == "21:00-1d"

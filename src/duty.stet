@@ -1,5 +1,6 @@
 // Counts the staff on duty in each period, who are the fewest present in any of its minutes.
-import ./day { Minute, minutes_in_24_hours }
+import ./clock { Minute, minutes_in_24_hours }
+import ./day
 import ./roster { Shift }
 
 // Returns the staff on duty in each of the day's periods.
@@ -50,9 +51,9 @@ fn count_by_minute(shifts: [Shift]) -> List<Int> {
   counts
 }
 
-// The claims work out their minutes without day.stet or `position`, so that one slip can't change
-// both them and the code. Period 0 starts three hours before 00:00, and a period lasts until just
-// before its end.
+// The claims work out their minutes without clock.stet, day.stet or `position`, so that one slip
+// can't change both them and the code. Period 0 starts three hours before 00:00, and a period lasts
+// until just before its end.
 pub spec fn period_length() -> Int { 15 }
 spec fn period_start(period: Int) -> Int { period * period_length() - 3 * 60 }
 spec fn period_end(period: Int) -> Int { period_start(period) + period_length() }

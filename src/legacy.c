@@ -4,11 +4,11 @@
 #include "staffing.h"
 #include "stet.h"
 
-static IntList legacy_spread(DepartureList departures) {
+static IntList legacy_spread(FlightList flights) {
   int arrivals[STAFFING_PERIODS] = {0};
-  for (size_t i = 0; i < departures.size; i++) {
-    Departure departure = departures.data[i];
-    staffing_spread_flight((int)departure.minute, (int)departure.passengers, arrivals);
+  for (size_t i = 0; i < flights.size; i++) {
+    Flight flight = flights.data[i];
+    staffing_spread_flight((int)flight.departure.minute, (int)flight.passengers, arrivals);
   }
 
   IntList counts = {0};

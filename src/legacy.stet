@@ -1,10 +1,7 @@
 // Calls the old C module in legacy/, through the glue in legacy.c.
 import ./checkpoint { Checkpoint, Lanes, Percent }
 import ./day
-import ./schedule { Passengers, Schedule, max_count }
-
-pub type MinuteOfDay = Int where 0 <= it < 1440
-pub data Departure { minute: MinuteOfDay, passengers: Passengers }
+import ./schedule { Flight, Passengers, Schedule, max_count }
 
 // What the old module says of one period. After an overflow, the percentage may not be a number.
 pub data Advice { lanes: Lanes, staff: Size, on_time_percent: F64, is_over_capacity: Bool }
@@ -13,8 +10,8 @@ pub data Advice { lanes: Lanes, staff: Size, on_time_percent: F64, is_over_capac
 pub fn Advice.on_time(self) -> Percent? { Percent.from_float(@on_time_percent, :half_even) }
 
 pub port OldModule {
-  spread(departures: [Departure]) readonly -> List<Passengers>
-    require departures.sum(departure => departure.passengers) <= max_count
+  spread(flights: [Flight]) readonly -> List<Passengers>
+    require flights.sum(flight => flight.passengers) <= max_count
 
   advise(checkpoint: Checkpoint, arrivals: Passengers) readonly -> Advice
     // No overflow can break these, so an answer that does mustn't be reported as one.
@@ -28,11 +25,7 @@ pub fn arrivals(schedule: Schedule) -> List<Passengers> {
   claim result.size == day.period_count
   claim result.sum() == schedule.flights.sum(flight => flight.passengers)
 
-  counts = OldModule.spread(schedule.flights.map(flight => Departure {
-    minute: flight.departure.hour * 60 + flight.departure.minute,
-    passengers: flight.passengers,
-  }))
-
+  counts = OldModule.spread(schedule.flights)
   if counts.size != day.period_count or counts.sum() != schedule.passengers {
     panic("the old module's arrivals don't match the schedule")
   }

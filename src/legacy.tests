@@ -1,5 +1,5 @@
 // These tests call the real C module, in its sandbox.
-import ./schedule { ClockTime, Flight }
+import ./clock { ScheduleTime }
 
 fn arrivals_for(rows: Str) -> List<Passengers> {
   arrivals(Schedule.parse("departure,passengers\n{rows}"))
@@ -26,7 +26,7 @@ test "the largest flight is spread without overflow" {
   expect arrivals_for("12:00,{max_count}").sum() == max_count
 }
 
-test "everyone arrives once" (rows: List<(ClockTime, u16)>) {
+test "everyone arrives once" (rows: List<(ScheduleTime, u16)>) {
   flights = rows.map(((departure, passengers)) => Flight { departure, passengers })
   expect arrivals(Schedule(flights)).sum() == rows.sum(row => Int(row.1))
 }

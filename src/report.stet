@@ -1,6 +1,7 @@
 // Lays out the staffing tables as text.
 import unicode
 import ./checkpoint { Checkpoint, Percent }
+import ./clock
 import ./comparison { Changes, Fault, Period }
 import ./coverage { RosterPeriod }
 import ./day
@@ -215,7 +216,11 @@ fn call_in_table(shifts: [Shift]) -> Text {
   section(
     "CALL IN: further shifts that would staff the new table",
     ["start", "end", "staff"],
-    shifts.map(shift => [day.time_text(shift.start), day.time_text(shift.end), "{shift.staff}"]),
+    shifts.map(shift => [
+      clock.time_text(shift.start),
+      clock.time_text(shift.end),
+      "{shift.staff}",
+    ]),
   )
 }
 

@@ -20,7 +20,7 @@ test "a roster may have no shifts, but needs its headings" {
 test "every minute of both days is read as it's printed" {
   shifts = List.filled_by(2880, at => Shift { start: at - 1440, end: at - 1439, staff: at })
   rows =
-    shifts.map(shift => "{day.time_text(shift.start)},{day.time_text(shift.end)},{shift.staff}")
+    shifts.map(shift => "{clock.time_text(shift.start)},{clock.time_text(shift.end)},{shift.staff}")
   expect parse("start,end,staff\n{rows.join("\n")}") == shifts
 }
 

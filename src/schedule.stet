@@ -1,6 +1,6 @@
 // A day's departing flights, read from CSV.
 import csv
-import time
+import ./clock { ScheduleTime }
 import ./sheet
 
 // The old module counts in C's int, which is the only reason for a limit on these numbers.
@@ -8,25 +8,7 @@ pub const max_count = 2_147_483_647
 
 pub type Passengers = Int where 0 <= it <= max_count
 
-// A time on the 24-hour clock, to the minute.
-pub data ClockTime { hour: time.Hour, minute: time.MinuteOrSecond }
-
-pub ClockTime is Shown {
-  fn text(self) -> Text { "{@hour.zero_pad(2)}:{@minute.zero_pad(2)}" }
-}
-
-pub ClockTime is FromText {
-  misfit = time.TimeOfDay.misfit
-
-  // A spreadsheet leaves out the hour's leading zero.
-  fn read(text: Str) -> ClockTime? {
-    padding = if text.get(1) == ':' { "0" } else { "" }
-    exact = try time.TimeOfDay.read("{padding}{text}")
-    ClockTime { hour: exact.hour, minute: exact.minute }
-  }
-}
-
-pub data Flight { departure: ClockTime, passengers: Passengers }
+pub data Flight { departure: ScheduleTime, passengers: Passengers }
 
 Flight is csv.Csv
 

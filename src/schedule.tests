@@ -1,6 +1,6 @@
 test "columns are found by name, and others are ignored" {
   schedule = Schedule.parse("passengers,flight,departure\n180,AB1,06:05\n 20 ,AB2, 23:59\n")
-  expect schedule.flights.map(flight => flight.departure.hour) == [6, 23]
+  expect schedule.flights.map(flight => flight.departure.text()) == ["06:05", "23:59"]
   expect schedule.passengers == 200
 }
 
@@ -11,9 +11,8 @@ test "every minute of the day is read, with or without the hour's zero and the s
     text.add("{(at / 60).zero_pad(hour_width)}:{(at % 60).zero_pad(2)}{seconds},1\n")
   }
 
-  departures = Schedule.parse(text).flights.map(flight => flight.departure)
-  expect departures.map(departure => (Int(departure.hour), Int(departure.minute)))
-    == List.filled_by(1440, at => (at / 60, at % 60))
+  expect Schedule.parse(text).flights.map(flight => Int(flight.departure.minute))
+    == List.filled_by(1440, at => Int(at))
 }
 
 // Makes a capital of each letter whose bit is set.

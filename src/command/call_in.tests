@@ -1,7 +1,7 @@
 // The CALL IN shifts, with and without a limit on their length.
 import time
 import server/scenarios
-import /src/day
+import /src/clock
 import /src/main { with_tool }
 import ./helpers {
   Crowd, UpTo12, column, drawn_schedule, report_for, roster_of, roster_parts, schedule_of,
@@ -29,7 +29,7 @@ type LimitMinutes = Int where 60 <= it <= 300
 
 test "pasting the CALL IN shifts into a roster gives the NEW table" (
   flights: List<(time.TimeOfDay, Crowd)>,
-  rostered: List<(day.Minute, day.Minute, u8)>,
+  rostered: List<(clock.Minute, clock.Minute, u8)>,
   lanes: UpTo12,
   lane_staff: UpTo12,
   pair_staff: UpTo12,
@@ -40,7 +40,7 @@ test "pasting the CALL IN shifts into a roster gives the NEW table" (
   var shifts = roster_of("")
   for (start, end, staff) in rostered {
     if start < end {
-      shifts.add("{day.time_text(start)},{day.time_text(end)},{staff}\n")
+      shifts.add("{clock.time_text(start)},{clock.time_text(end)},{staff}\n")
     }
   }
 

@@ -1,6 +1,6 @@
 // What a roster adds to the report, and above all its ROSTER table.
 import server/scenarios { CommandResult, run_command }
-import /src/day
+import /src/clock
 import /src/main { with_tool }
 import ./helpers {
   UpTo12, morning_flights, morning_shifts, one_flight, report_for, roster_of, roster_parts,
@@ -183,7 +183,7 @@ test "cutting shifts in two never changes the report" (
 ) with scenarios {
   var whole = roster_of(""), halves = roster_of("")
   for (handover, before, after, staff) in rostered {
-    times = [handover - before, handover, handover + after].map(minute => day.time_text(minute))
+    times = [handover - before, handover, handover + after].map(minute => clock.time_text(minute))
     whole.add("{times[0]},{times[2]},{staff}\n")
     halves.add("{times[0]},{times[1]},{staff}\n{times[1]},{times[2]},{staff}\n")
   }
