@@ -4,6 +4,7 @@ import ./checkpoint { Checkpoint }
 import ./coverage { RosterPeriod, plan_roster }
 import ./day
 import ./duty { fewest_in_period, period_length, present_throughout, spans }
+import ./legacy_limit { max_count }
 import ./plan { Step }
 import ./roster { Shift }
 import ./schedule { Passengers }
@@ -135,7 +136,7 @@ pub proof fn calling_in_is_enough(
   topped_up: [Shift],
   periods: [RosterPeriod],
 ) {
-  require arrivals.sum() <= schedule.max_count
+  require arrivals.sum() <= max_count
   require wanted == plan.plan_day(checkpoint, arrivals)
   require topped_up == shifts + choose_shifts(checkpoint, wanted, shifts, longest)
   require periods == plan_roster(checkpoint, arrivals, topped_up)

@@ -1,7 +1,7 @@
 // The checkpoint's size, speed, target and staff, which both formulas are given.
 import cli
 import ./day
-import ./schedule { max_count }
+import ./legacy_limit { max_count }
 
 pub type Lanes = Int where 0 <= it <= max_count
 

@@ -1,7 +1,8 @@
 // Calls the old C module in legacy/, through the glue in legacy.c.
 import ./checkpoint { Checkpoint, Lanes, Percent }
 import ./day
-import ./schedule { Flight, Passengers, Schedule, max_count }
+import ./legacy_limit { max_count }
+import ./schedule { Flight, Passengers, Schedule }
 
 // What the old module says of one period. After an overflow, the percentage may not be a number.
 pub data Advice { lanes: Lanes, staff: Size, on_time_percent: F64, is_over_capacity: Bool }

@@ -1,7 +1,8 @@
 // The new plan for a day, in which each period inherits the queue that the last one left.
 import ./checkpoint { Checkpoint, Lanes }
+import ./legacy_limit { max_count }
 import ./model { Demand, Recommendation }
-import ./schedule { Passengers, max_count }
+import ./schedule { Passengers }
 
 pub data Step { demand: Demand, choice: Recommendation, served: Passengers, waiting: Passengers }
 

@@ -1,7 +1,7 @@
 // The shifts that staff work, read from CSV.
 import csv
 import ./clock { Minute, RosterTime }
-import ./schedule { max_count }
+import ./legacy_limit { max_count }
 import ./sheet
 
 // A shift that's called in may need more staff than one row of a roster can hold.
@@ -12,6 +12,7 @@ pub fn parse(text: Str) -> List<Shift> {
     .map(row => Shift { start: row.start.minute, end: row.end.minute, staff: row.staff })
 }
 
+// A row's staff never reach the old module, but have the same range as a flight's passengers.
 type Staff = Int where 0 <= it <= max_count
 
 data Row { start: RosterTime, end: RosterTime, staff: Staff }

@@ -1,10 +1,8 @@
 // A day's departing flights, read from CSV.
 import csv
 import ./clock { ScheduleTime }
+import ./legacy_limit { max_count }
 import ./sheet
-
-// The old module counts in C's int, which is the only reason for a limit on these numbers.
-pub const max_count = 2_147_483_647
 
 pub type Passengers = Int where 0 <= it <= max_count
 
