@@ -6,6 +6,7 @@ import ./comparison { Changes, Fault, Period }
 import ./coverage { RosterPeriod }
 import ./day
 import ./model { Demand }
+import ./plan { Step }
 import ./roster { Shift }
 
 pub fn render(checkpoint: Checkpoint, whole_day: [Period]) -> Text {
@@ -64,19 +65,30 @@ fn old_table(periods: [Period]) -> Text {
 fn new_table(periods: [Period]) -> Text {
   section(
     "NEW: recurrence, carried queue, staff shared between paired lanes",
-    ["period", "carried in", "arrive", "served", "waiting", "lanes", "staff", "on time", ""],
-    periods.map(period => [
-      day.start_time(period.index),
-      "{period.step.demand.carried_in}",
-      "{period.step.demand.arrivals}",
-      "{period.step.served}",
-      "{period.step.waiting}",
-      "{period.step.choice.lanes}",
-      "{period.staff}",
-      percent_text(period.step.choice.on_time),
-      capacity_mark(period.step.choice.is_over_capacity),
-    ]),
+    ["period"] + step_headings + [""],
+    periods.map(period => {
+      [day.start_time(period.index)]
+        + step_cells(period.step, period.staff)
+        + [capacity_mark(period.step.choice.is_over_capacity)]
+    }),
   )
+}
+
+// NEW and ROSTER share these columns.
+const step_headings: List<Text> = [
+  "carried in", "arrive", "served", "waiting", "lanes", "staff", "on time",
+]
+
+fn step_cells(step: Step, staff: Int) -> List<Text> {
+  [
+    "{step.demand.carried_in}",
+    "{step.demand.arrivals}",
+    "{step.served}",
+    "{step.waiting}",
+    "{step.choice.lanes}",
+    "{staff}",
+    percent_text(step.choice.on_time),
+  ]
 }
 
 fn changes_table(periods: [Period]) -> Text {
@@ -146,22 +158,26 @@ fn totals_row(label: Str, old_total: Int, changes: [Changes]) -> List<Text> {
 }
 
 fn summary(periods: [Period]) -> Text {
-  require not periods.is_empty()
-
-  arrived = periods.sum(period => period.step.demand.arrivals)
-  served = periods.sum(period => period.step.served)
-  waiting = periods[periods.size - 1].step.waiting
   faults = periods.count(period => period.difference.fault is not none)
   backlogs = periods.count(period => period.difference.is_changed_by_backlog())
   old_over = periods.count(period => period.legacy.is_over_capacity)
   new_over = periods.count(period => period.step.choice.is_over_capacity)
   """
-    Passengers: {arrived} arrived = {served} served + {waiting} still waiting
+    Passengers: {passenger_balance(periods.map(period => period.step))}
     Periods with a numerical failure: {faults}
     Periods changed by backlog: {backlogs}
     Periods over capacity: {old_over} old, {new_over} new
 
     """
+}
+
+fn passenger_balance(steps: [Step]) -> Text {
+  require not steps.is_empty()
+
+  arrived = steps.sum(step => step.demand.arrivals)
+  served = steps.sum(step => step.served)
+  waiting = steps[steps.size - 1].waiting
+  "{arrived} arrived = {served} served + {waiting} still waiting"
 }
 
 // One schedule can't tell what the neighbouring days hold.
@@ -181,23 +197,12 @@ fn notes(periods: [Period]) -> Text {
 fn roster_table(periods: [RosterPeriod]) -> Text {
   section(
     "ROSTER: the new formula, with only the lanes that the staff on duty can open",
-    [
-      "period", "on duty", "carried in", "arrive", "served", "waiting", "lanes", "staff", "on time",
-      "clears in", "",
-    ],
-    periods.map(period => [
-      day.start_time(period.index),
-      "{period.on_duty}",
-      "{period.step.demand.carried_in}",
-      "{period.step.demand.arrivals}",
-      "{period.step.served}",
-      "{period.step.waiting}",
-      "{period.step.choice.lanes}",
-      "{period.staff}",
-      percent_text(period.step.choice.on_time),
-      clears_in(period),
-      roster_mark(period),
-    ]),
+    ["period", "on duty"] + step_headings + ["clears in", ""],
+    periods.map(period => {
+      [day.start_time(period.index), "{period.on_duty}"]
+        + step_cells(period.step, period.staff)
+        + [clears_in(period), roster_mark(period)]
+    }),
   )
 }
 
@@ -225,17 +230,11 @@ fn call_in_table(shifts: [Shift]) -> Text {
 }
 
 fn roster_summary(whole_day: [RosterPeriod]) -> Text {
-  require not whole_day.is_empty()
-
-  arrived = whole_day.sum(period => period.step.demand.arrivals)
-  served = whole_day.sum(period => period.step.served)
-  waiting = whole_day[whole_day.size - 1].step.waiting
-
   // Nothing limits a roster's rows, and forty million of them can overflow an Int here.
   on_duty = whole_day.sum(period => i128(period.on_duty))
   on_lanes = whole_day.sum(period => period.staff)
   """
-    Roster passengers: {arrived} arrived = {served} served + {waiting} still waiting
+    Roster passengers: {passenger_balance(whole_day.map(period => period.step))}
     Periods short of staff: {whole_day.count(period => period.is_short_of_staff)}
     Slowest queue to clear: {slowest_queue(whole_day)}
     Staff quarter hours: {on_duty} on duty = {on_lanes} on lanes + {on_duty - on_lanes} spare
