@@ -10,23 +10,24 @@ pub DittoMark is Shown {
   }
 }
 
+// Of a ditto mark and another fault, the one on the earlier line is reported. The mark wins a tie.
 pub fn parse<Row: csv.Csv + Owned>(text: Str) -> List<Row> {
-  ditto = find_ditto_mark(text) else return read_rows<Row>(text)
-
-  // A fault on an earlier line is reported first.
-  _ = read_rows<Row>(text) catch e {
+  ditto = find_ditto_mark(text)
+  rows = decode_ignoring_ditto_marks<Row>(text) catch e {
     line = match e {
       csv.ParseError(fault) => Int(fault.line)
       csv.RecordError(fault) => fault.line
     }
 
-    if line < ditto.line { fail e }
+    if ditto is some(mark) and mark.line <= line { fail mark }
+    fail e
   }
 
-  fail ditto
+  if ditto is some(mark) { fail mark }
+  rows
 }
 
-// Stops at any invalid CSV, which `read_rows` reports.
+// Stops at any invalid CSV, which decoding reports.
 fn find_ditto_mark(text: Str) -> DittoMark? {
   if not text.has('"') { return none }  // This spares most files a second reading.
 
@@ -44,24 +45,25 @@ fn is_between_ditto_marks(cell: Str) -> Bool {
   cell.has('\n') and [",", "\n", "\r\n"].any(end => cell.trim_chars(" ").starts_with(end))
 }
 
-fn read_rows<Row: csv.Csv + Owned>(text: Str) -> List<Row> {
-  changes = heading_changes(text, csv.column_names<Row>())
-  if changes.is_empty() { return decode<Row>(text) }
-
-  renamed = csv.with_changes(text, csv.Writer.for_programs(','), changes) catch csv.MissingRow(_) {
-    panic("the header was just read")
-  }
-
-  decode<Row>(renamed)
-}
-
-fn decode<Row: csv.Csv + Owned>(text: Str) -> List<Row> {
+fn decode_ignoring_ditto_marks<Row: csv.Csv + Owned>(text: Str) -> List<Row> {
+  renamed = with_lowercase_headings(text, csv.column_names<Row>())
+  source: Str = renamed else text
   options = csv.Options {
     header_rules: csv.HeaderRules { duplicate_names: :first },
-    max_row_bytes: text.size,
+    max_row_bytes: source.size,
   }
 
-  csv.decode_with<Row>(text, options, records: csv.RecordOptions { trim_cells: true })
+  csv.decode_with<Row>(source, options, records: csv.RecordOptions { trim_cells: true })
+}
+
+// Returns none if these columns' headings are in small letters already, to save copying the file.
+fn with_lowercase_headings(text: Str, columns: [Text]) -> Text? {
+  changes = heading_changes(text, columns)
+  if changes.is_empty() { return none }
+
+  csv.with_changes(text, csv.Writer.for_programs(','), changes) catch csv.MissingRow(_) {
+    panic("the header was just read")
+  }
 }
 
 // Returns the changes that put the headings that are read into small letters, since the CSV library

@@ -65,3 +65,7 @@ test "of a ditto mark and another fault, the earlier is reported" {
   expect refusal("{each("other,gate", "number,Number")}\n{marks}").contains("on line 1")
   expect parse<Numbered>("Number,gate\n{marks}{fault}") fails DittoMark { line: 2 }
 }
+
+test "a ditto mark is reported ahead of a bad cell on its own line" {
+  expect parse<Numbered>("number,gate\nx,\"\n2,\"\n") fails DittoMark { line: 2 }
+}
