@@ -22,44 +22,39 @@ checkpoint's that the staff on duty can open.
     for a period than there would be without it.
 
 ## Other rules
-- The old factorials are 32 bits wide, so they're wrong from 13 lanes, and zero from 34.
+### The plan and the report
 - Passengers show up in the ten periods that start three hours before their flight's quarter hour,
   by the curve in legacy/staffing.c. No option changes that curve.
-- The day runs from 21:00 on the evening before (`21:00-1d`), with no queue, to midnight. Anyone left
-  then is reported as still waiting.
-- Nobody leaves the queue. Passengers screened after their flight has gone count as served, with no
-  warning.
-- The tables run from the first period with passengers to the last. An empty period needs no lanes.
+- The day starts with no queue, and anyone left at midnight is reported as still waiting.
+- The tables run from the first period with passengers to the last.
 - The wait that's judged is that of a passenger who arrives as the period starts, behind the whole
   carried queue, even if nobody arrives. So with `--wait 0s`, any carried queue opens every lane and
   marks the period.
-- A short burst above the lanes' rate is over capacity, even if it leaves one person waiting.
 - The old table gives every lane its own copy of the staff that a pair could share.
-- A numerical failure is an old answer that isn't a number, or that differs from the recurrence's in
-  its lanes, in its over-capacity mark, or by a tenth of a point on time. An overflow that changes
-  none of these isn't reported. Only the worst is named: a wrong mark, then not a number, then the
-  lanes, then the percentage.
+- The old factorials are 32 bits wide, and wrap to zero from 34 lanes.
+- From the worst down, the numerical failures are a wrong mark, not a number, a wrong lane count and
+  a wrong percentage.
 - An exact tie meets the target in both tables, to nine decimal places. A difference in rounding
   there can count as a numerical failure, though nothing has overflowed.
 - Printed percentages have one decimal place, rounded down, so with `--target 99.95` a period that
   meets the target can show 99.9%.
-- A schedule needs exactly one `departure` column and one `passengers` column, so `passengers`
-  beside `Passengers` is refused. Others are ignored, whatever they're called. A repeated row is
-  another flight.
+
+### Refusals
+- The options are checked first, then the schedule and then the roster, even on a day with no
+  passengers. The first fault is the one that's reported, and no later file is read.
+- A file needs exactly one of each heading that's read, even if it has no rows. So `passengers` beside
+  `Passengers` is refused. Ignored columns may be called anything, and may share a name.
 - The rule on ditto marks covers the headings too. A line ends in LF or CR LF, and not in a lone CR.
-  A tab after a mark doesn't count as a space.
 - A ditto mark is reported ahead of a file's other faults, except one on an earlier line, or broken
   quoting or a lone CR in the row that the marks make.
 - A day's passengers, the lanes and the rate have to fit in the old module's 32-bit int, and each
   staff option in 16 bits. The rate is at least 4, which is one passenger a period.
+
+### Rosters
 - A roster's seconds are dropped before anything else, so a shift from `06:00:45` covers the 06:00
   period, and one that starts and ends in the same minute is refused.
 - An end of `24:00` may have seconds or `-1d`, like any other time. A start is never `24:00`, even on
   the day before. CALL IN writes the midnight that starts the day as `00:00`.
 - Any part of a shift before `21:00-1d` counts for nothing.
-- A roster with no shifts still needs its headings.
-- The options are checked first, then the schedule and then the roster, even on a day with no
-  passengers. The first fault is the one that's reported, and no later file is read.
 - CALL IN goes by the NEW table's staff, and "short of staff" by the roster's own queue. So a period
   can be short of staff and have no CALL IN shift, if an earlier shift would prevent its queue.
-- A CALL IN shift of more than 2147483647 staff is one row, with the true figure.

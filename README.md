@@ -1,54 +1,90 @@
 # lanes
 
-Works out how many airport screening lanes to open each quarter hour, and how many staff they need,
-by two formulas. The old one, a C module in legacy/, uses factorials that overflow. The new one keeps
-its arrivals, but uses a stable recurrence, carries waiting passengers forward and shares staff
-between paired lanes. It can also check a staff roster against the day.
+This command tells an airport supervisor how many screening lanes to open in each quarter hour of a
+day, and how many staff they need. It can also check a staff roster, and say whom to call in.
+
+It gives the answer by two formulas, and explains where they differ. The old one, a C module in
+legacy/, uses factorials that overflow. The new one starts from the same arrivals, but uses a stable
+recurrence, carries waiting passengers forward and shares staff between paired lanes.
+
+## Planning a day
+Build the program, and give it the day's flights. Here, 7200 passengers leave at 09:00:
 
     stet build
-    tmp/main sample/morning.csv --wait 3m
+    printf 'departure,passengers\n09:00,7200\n' | tmp/main -
 
-That prints [sample/morning.txt](sample/morning.txt). Building needs a C compiler, and the program
-needs the folder main.foreign beside it.
+Building needs a C compiler, and the program needs the folder main.foreign beside it.
 
-The input is CSV with the columns `departure` and `passengers`, or `-` for standard input. The two
-headings may have any mix of capitals. A departure is H:MM or HH:MM on the 24-hour clock, and any
-seconds are ignored. `--help` lists the options for lanes, screening rate, target and staff. An
-option that takes a value is refused if it's given twice, so all the shifts go in one roster.
-`--target` is a percentage, such as 95, and has to be at least 1 and below 100.
+The report's tables have a row for each quarter hour, or *period*, from 06:00 to 08:15. This is the
+report with only the three busiest periods shown:
 
-Two ditto marks (`"`) would make one cell of the rows between them. So a quoted cell is refused if it
-both runs over more than one line and begins, after any spaces, with a comma or a line ending. That
-goes for any column of a schedule or a roster, and the message gives the line where the row starts.
-Other quoted cells, such as a note of two lines, are read as usual.
+```text
+Target: 95% of passengers wait at most 300s
+Lanes:  36 available, each screening 150 passengers an hour
+Staff:  4 for each lane, and 2 that a pair can share
 
-In this example, overflow leaves the old table a lane short at 07:15:
+OLD: factorial formula, no carried queue, no shared staff
+period  arrive  lanes  staff  on time
+07:00     1296     35    210      NaN
+07:15     1368     36    216        -  OVER CAPACITY
+07:30     1152     31    186    96.9%
 
-    printf 'departure,passengers\n09:00,6700\n' | tmp/main -
+NEW: recurrence, carried queue, staff shared between paired lanes
+period  carried in  arrive  served  waiting  lanes  staff  on time
+07:00            0    1296    1296        0     35    176    99.6%
+07:15            0    1368    1350       18     36    180        -  OVER CAPACITY
+07:30           18    1152    1170        0     32    160    99.9%
 
-It exits with 0 after a report, even one that's over capacity, 1 for a bad schedule or roster, 2 for
-a bad option or an unreadable file, and 3 if output was lost.
+CHANGES: from old to new, by cause
+period  old lanes  numerical  backlog  new lanes  old staff  new staff
+07:00          35          0        0         35        210        176  numerical: not a number
+07:15          36          0        0         36        216        180
+07:30          31          0       +1         32        186        160  numerical: wrong percentage; backlog: 18 carried in
 
-## Reading the report
-OLD and NEW are the staffing tables. CHANGES and TOTALS go from one to the other, a cause at a time:
+TOTALS: in quarter hours worked
+of      old  numerical  backlog  pairing  new
+lanes   198          0       +1        0  199
+staff  1188          0       +6     -196  998
 
-| Cause | What it measures |
-|-|-|
-| numerical | Replacing the factorials with the recurrence, and nothing else |
-| backlog | Then carrying the queue forward |
-| pairing | Then sharing staff between paired lanes |
+Passengers: 7200 arrived = 7200 served + 0 still waiting
+Periods with a numerical failure: 2
+Periods changed by backlog: 1
+Periods over capacity: 1 old, 1 new
+```
+
+### Reading the report
+**NEW is the table to staff by.** At 07:00, 1296 passengers arrive. It takes 35 lanes and 176 staff
+to meet the target, and then 99.6% of them wait five minutes or less. At 07:15, even all 36 lanes
+fall short, so the period is marked `OVER CAPACITY`. It leaves 18 people waiting, who are carried
+into 07:30.
+
+OLD is the old formula's answer. CHANGES and TOTALS go from OLD to NEW, one cause at a time:
+
+- **Numerical** is the change from replacing the factorials with the recurrence, and nothing else.
+  Here the overflow spoils the old percentages at 07:00 and 07:30. With 6700 passengers in place of
+  7200, it leaves the old table a lane short at 07:15.
+- **Backlog** is the further change from carrying the queue forward. Here it adds a lane at 07:30.
+- **Pairing** is the further change from sharing staff between paired lanes. Here it saves 196
+  quarter hours of work.
 
 Under "on time", `NaN` is an overflow. `-` means that the lanes can't keep ahead of the arrivals,
-can't clear the carried queue within the target's wait, or leave anyone waiting at the period's end.
+can't clear the carried queue within the target's wait, or leave someone waiting at the period's end.
 
-**Real waits just after a long overload can be worse than shown,** because the carried queue is
-worked out from average rates.
+### Using your own flights and settings
+    tmp/main sample/morning.csv --wait 3m
 
-**A schedule is one day's flights.** Every row is taken as a flight of that day, whatever a date or
-status column says. So periods before 00:00 leave out passengers for the previous day's flights, and
-periods from 21:00 leave out those for the next day's. A rush around midnight can be over capacity
-though neither day's report marks it. If the NEW table has rows at either end, a note after "Periods
-over capacity" says what they leave out.
+That plans a whole morning for a shorter wait, and prints [sample/morning.txt](sample/morning.txt).
+
+The schedule is a CSV file, or `-` for standard input, with the columns `departure` and `passengers`.
+The two headings may have any mix of capitals, and other columns are ignored. A departure is H:MM or
+HH:MM on the 24-hour clock, and any seconds are ignored.
+
+`--help` lists the options for lanes, screening rate, target and staff, with their defaults.
+`--target` is a percentage, such as 95, and has to be at least 1 and below 100. An option that takes
+a value is refused if it's given twice.
+
+The command exits with 0 after a report, even one that's over capacity. It exits with 1 for a bad
+schedule or roster, 2 for a bad option or an unreadable file, and 3 if output was lost.
 
 ## Checking a roster
     tmp/main sample/morning.csv --roster sample/shifts.csv
@@ -62,7 +98,8 @@ That prints the usual report, and then [sample/shifts.txt](sample/shifts.txt). T
 
 Headings and times are written as in the schedule. `-1d` after a time means the day before, and an end
 may be `24:00`. A shift must end after it starts, so a night shift is `22:00-1d,06:00`. Staff is a
-whole number from 0 to 2147483647. Either file may be `-`, but not both.
+whole number from 0 to 2147483647. All the shifts go in one roster. Either file may be `-`, but not
+both.
 
 A period's staff on duty are the fewest present in any of its minutes, adding up all shifts. A shift
 is present from its start until just before its end. So a handover at 06:10 loses nobody, and a gap
@@ -90,6 +127,29 @@ left. Each has the largest shortfall of its own part, and its own row. Here CALL
 The rest of the report is the same, and the roster's own shifts may be longer. TIME is written as for
 `--wait`, such as `8h` or `7h30m`. It has to be at least an hour, and the option needs `--roster`.
 
+## Limits that a supervisor should know
+- **Real waits can be worse than shown for an hour or two after any peak,** while lanes close. The
+  carried queue is worked out from average rates, and a real one can linger.
+- **Passengers who are screened after their flight has gone count as served.** Nobody leaves the
+  queue, and the report doesn't warn of missed flights.
+- **A schedule is one day's flights.** Every row is taken as a flight of that day, whatever a date or
+  status column says, and a repeated row is another flight.
+- **A rush around midnight can be over capacity though neither day's report marks it.** Periods
+  before 00:00 leave out passengers for the previous day's flights, and periods from 21:00 leave out
+  those for the next day's. If the NEW table has rows at either end, a note after "Periods over
+  capacity" says what they leave out.
+- **The OLD table can be wrong from 13 lanes up.** Its overflow is kept on purpose, for comparison.
+- **A file that's cut short inside its last number is read as whole.** If a roster's last row loses
+  the 9 of `05:50,07:50,39`, that shift has 3 staff, and there's no warning.
+- **A ditto mark (`"`) that's followed by a tab isn't caught, and can still swallow rows.** In CSV,
+  two such marks make one cell of the rows between them. To catch the usual cases, a quoted cell is
+  refused if it both runs over more than one line and begins, after any spaces, with a comma or a line
+  ending. A tab doesn't count as a space. The rule covers any column of a schedule or a roster, and
+  the message gives the line where the row starts. Other quoted cells, such as a note of two lines,
+  are read as usual.
+- **A CALL IN shift can be too large for one row of a roster.** One of more than 2147483647 staff is
+  printed as one row, with the true figure, and has to be split into several to go in a roster.
+
 ## The model
 A period has c lanes that each screen μ passengers an hour, λ arrivals an hour, and Q passengers
 carried in. With a = λ/μ and a target wait of T:
@@ -105,7 +165,12 @@ anyone would be carried on. Serving exactly everyone is enough. The lanes and ma
 queue adds are put down to backlog.
 
 ## How it's checked
-**Proved** of the NEW table:
+`stet prove` checks the proofs, which cover every input. `stet test --scripts` runs the tests, which
+cover chosen and generated examples. Each module's tests are beside it in src/, those of the whole
+command are in src/command/, and test/run.sh tries the built program.
+
+### What is proved
+These rules are proved of the NEW table:
 - By the end of each period, everyone who has arrived has been served or is still waiting. Lanes
   serve no more than their rate allows, and leave nobody whom they had time for.
 - The recommended lane count is the smallest that meets the target in the model. A period is marked
@@ -120,7 +185,7 @@ queue adds are put down to backlog.
 - The model's B and C stay between 0 and 1. The search for a lane count always ends, and nothing can
   crash it but the check on its percentage, below.
 
-**Proved** of the comparison:
+These rules are proved of the comparison:
 - Each period keeps its place in the day, and its old answer is what the C module gave for the same
   settings and arrivals.
 - The causes add up to the whole change in a period's lanes and staff. The numerical part is the
@@ -133,7 +198,7 @@ queue adds are put down to backlog.
 - A period counts as changed by backlog exactly when the queue changes its lanes or puts it over
   capacity. That never happens when nobody was carried in.
 
-**Proved** of ROSTER and CALL IN:
+These rules are proved of ROSTER and CALL IN:
 - The staff on duty are the fewest present in any minute of the period, and cutting a shift in two
   never changes them. The open lanes never need more, and nobody is left waiting while they could
   open another of the checkpoint's lanes.
@@ -157,22 +222,23 @@ proofs start from the arrivals, the shifts and the settings, and end before the 
 They say nothing about what the C module works out. They cover any run that finishes, but don't rule
 out a crash, except in the search for a lane count.
 
-**Checked on every run,** which stops with exit code 101 if one fails:
+### What is checked on every run
+The command stops with exit code 101 if one of these fails:
 - The C module's arrivals add up to the schedule's passengers.
 - Its staff match its lanes, it opens no more lanes than there are, and it marks a period only when
   they're all open.
 - The new formula's percentage is a number from 0 to 100.
 
-**Only tested:**
-- That the code's model is the formula above, against exact fractions and the textbook formula.
-- That another lane never lowers the percentage, and that backlog never removes lanes.
-- The C module: when passengers arrive, that it's given every setting, reading its percentage, and
-  that it agrees with the recurrence up to 12 lanes.
-- Reading the schedule, the roster and the options, and the exit codes. That includes refusing ditto
-  marks, a repeated option and a target below 1.
-- Printing, including the totals and the notes. Each row of the usual report is compared with a plain
-  model of it, and the roster's parts with worked examples.
-- That cutting a shift in two leaves the whole printed report the same.
-- The minutes that a queue takes to clear, against following each passenger.
-- That the printed CALL IN shifts can be read back as a roster's rows. One of more than 2147483647
-  staff is printed as one row, and has to be split into several to go in a roster.
+### What is only tested
+- The code's model is the formula above. Tests compare it with exact fractions and with the textbook
+  formula.
+- Another lane never lowers the percentage, and backlog never removes lanes.
+- The C module spreads passengers over the right periods, and is given every setting. Its percentage
+  is read rightly, and it agrees with the recurrence up to 12 lanes.
+- The schedule, the roster and the options are read as described, and the exit codes are right. That
+  includes refusing ditto marks, a repeated option and a target below 1.
+- The report prints the right figures, totals and notes. Each row of the usual report is compared
+  with a plain model of it, and the roster's parts with worked examples.
+- Cutting a shift in two leaves the whole printed report the same.
+- The minutes that a queue takes to clear agree with following each passenger.
+- The printed CALL IN shifts can be read back as a roster's rows, unless one is too large for a row.

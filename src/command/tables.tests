@@ -7,6 +7,17 @@ import ./helpers {
   table_rows,
 }
 
+const readme: [u8] = embed "../../README.md"
+
+test "the README's first example prints every line that it shows" with scenarios {
+  text = readme.utf8_lossy()
+  rest = text.cut_text("```text\n").1 else panic("no example")
+  with_tool(() => {
+    output = report_for("", schedule_of("09:00,7200\n"))
+    for line in rest.cut_text("```").0.lines() { expect output.lines().has(line) }
+  })
+}
+
 const morning_report: [u8] = embed "../../sample/morning.txt"
 
 test "the README's example prints the sample report" with scenarios {
