@@ -38,6 +38,7 @@ pub ScheduleTime is FromText {
 // A shift's start or end, from 00:00-1d to 24:00. It keeps the day that was written, since a shift
 // may start at 00:00 and not at 24:00-1d, which is the same minute.
 pub data RosterTime { minute: Minute, is_day_before: Bool }
+  where 0 <= minute - day_start(is_day_before) <= minutes_in_24_hours
 
 pub fn RosterTime.is_24_00(self) -> Bool { @on_clock() == minutes_in_24_hours }
 
